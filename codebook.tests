@@ -1,0 +1,43 @@
+fn dialing_plan() -> CodeBook<Text> {
+  var plan = CodeBook<Text>.new("0123456789")
+  plan.insert("0", "operator")
+  plan.insert("911", "emergency")
+  plan.insert("42", "kitchen")
+  plan
+}
+
+test "a value is found only under its whole code" {
+  plan = dialing_plan()
+  expect plan.size() == 3 and plan.has("911") and plan.get("911") == "emergency"
+  other = each("", "9", "91", "9110", "x")
+  expect not plan.has(other) and plan.get(other) is none
+}
+
+test "a value can be changed in place" {
+  var plan = dialing_plan()
+  if edit plan.get("42") is some(name) { name = "bar" }
+  expect plan.get("42") == "bar"
+}
+
+test "a code that equals, begins or extends a stored one is refused, and names it" {
+  var plan = dialing_plan()
+  expect plan.insert(each("911", "9", "91", "9110", "911911"), "pizza") fails :clash("911")
+  expect plan.size() == 3 and plan.get("911") == "emergency"
+  expect plan.insert("912", "pizza") succeeds
+}
+
+test "a code has at least one symbol, and only those of the alphabet" {
+  var book = CodeBook<Int>.new("←→")
+  expect book.symbols() == ['←', '→']
+  expect book.insert("", 1) fails :empty
+  expect book.insert("←↑", 1) fails :unknown_symbol('↑')
+  expect book.size() == 0
+}
+
+test "a refusal is explained in words" {
+  expect "{AlphabetError.empty}" == "an alphabet needs at least one symbol"
+  expect "{AlphabetError.repeated('a')}" == "the alphabet has 'a' more than once"
+  expect "{Refusal.empty}" == "a code needs at least one symbol"
+  expect "{Refusal.unknown_symbol('#')}" == "'#' isn't in the alphabet"
+  expect "{Refusal.clash("911")}" == `it clashes with the stored code "911"`
+}

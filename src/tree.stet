@@ -1,0 +1,65 @@
+// A set of codes, kept as a trie. There's a node for each beginning of a code, and the codes are
+// the leaves, so none can begin another.
+//
+// The nodes are in one list, and nothing recurses, so a code can be of any length.
+
+import ./alphabet { Alphabet }
+
+// A node's position in the list of nodes.
+type NodeId = Size
+
+const root: NodeId = 0
+
+// How a node is reached from the one above it.
+type Link { parent: NodeId, symbol: Char }
+
+// The root has no link.
+type Node { link: Link? = none, depth: Size = 0, children: Map<Char, NodeId> = Map() }
+
+// The root of an empty tree has no children either, but the empty text is never a code.
+fn Node.is_code(self) -> Bool { @depth > 0 and @children.is_empty() }
+
+pub type Tree { pub readonly alphabet: Alphabet, nodes: List<Node> }
+
+pub fn Tree.new(take alphabet: Alphabet) -> Tree { Tree { alphabet, nodes: [Node {}] } }
+
+// Returns a code that begins the text, or that the text begins.
+pub fn Tree.find_clash(self, text: Str) -> Text? {
+  var id = @follow(text)
+  if not @nodes[id].is_code() and @nodes[id].depth < text.char_count() { return none }
+
+  while not @nodes[id].children.is_empty() { id = @nodes[id].children.value_at(0) }
+  Text.from_chars(@symbols_of(id))
+}
+
+// Adds a code that's in the alphabet and has no clash.
+pub fn Tree.add(edit self, code: Str) {
+  var id = @follow(code)
+  symbols = code.char_list()
+  for at in @nodes[id].depth..symbols.size { id = @add_leaf(id, symbols[at]) }
+}
+
+// Returns the node for the longest beginning of the text that has one.
+fn Tree.follow(self, text: Str) -> NodeId {
+  var id = root
+  for symbol in text.chars { id = @nodes[id].children.get(symbol) else break }
+  id
+}
+
+// Returns the symbols that lead from the root to a node.
+fn Tree.symbols_of(self, id: NodeId) -> List<Char> {
+  var backward = List<Char>(), at = id
+  while @nodes[at].link is some(link) {
+    backward.push(link.symbol)
+    at = link.parent
+  }
+
+  backward.reversed()
+}
+
+fn Tree.add_leaf(edit self, parent: NodeId, symbol: Char) -> NodeId {
+  id = @nodes.size
+  @nodes.push(Node { link: Link { parent, symbol }, depth: @nodes[parent].depth + 1 })
+  @nodes[parent].children[symbol] = id
+  id
+}
