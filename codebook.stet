@@ -25,6 +25,9 @@ Refusal is Shown {
   }
 }
 
+// A stored code and its value. Both are borrowed, so making an Entry copies nothing.
+pub data Entry<Value: Owned> { code: Str, value: read Value }
+
 pub type CodeBook<Value: Owned> { tree: Tree, values: Map<Text, Value> }
 
 // Returns an empty book whose codes are made of these symbols, such as "0123456789".
@@ -44,6 +47,17 @@ pub fn CodeBook.has(self, code: Str) -> Bool { @values.has(code) }
 // it.
 pub fn CodeBook.get(self, code: Str) -> edit Value? { @values.get(code) }
 
+// Returns all the entries, sorted by their codes in the alphabet's order.
+pub fn CodeBook.entries(self) -> List<Entry<Value>> {
+  var keyed = List<(List<Size>, Entry<Value>)>()
+  for code, value in @values {
+    keyed.push((@tree.alphabet.sort_key(code), Entry { code, value }))
+  }
+
+  keyed.sort_with((a, b) => a.0 < b.0)
+  keyed.map(((_, entry)) => entry)
+}
+
 // Returns why `insert` would refuse this code, or none if the code is free.
 pub fn CodeBook.refusal(self, code: Str) -> Refusal? {
   // A stream couldn't show how many empty codes it held.
@@ -57,4 +71,11 @@ pub fn CodeBook.insert(edit self, code: Str, take value: Value) fails Refusal {
   if @refusal(code) is some(reason) { fail reason }
   @tree.add(code)
   @values[code] = value
+}
+
+// Frees a code and returns its value, or returns none if it isn't stored.
+pub fn CodeBook.remove(edit self, code: Str) -> Value? {
+  value = try @values.swap_remove(code)
+  @tree.remove(code)
+  value
 }

@@ -41,3 +41,22 @@ test "a refusal is explained in words" {
   expect "{Refusal.unknown_symbol('#')}" == "'#' isn't in the alphabet"
   expect "{Refusal.clash("911")}" == `it clashes with the stored code "911"`
 }
+
+test "removing a code frees the beginnings that no other code has" {
+  var plan = dialing_plan()
+  plan.insert("92", "taxi")
+  expect plan.remove("911") == "emergency" and plan.remove("911") is none
+  expect plan.refusal("91") is none and plan.refusal("9") == :clash("92")
+}
+
+test "only a whole code can be removed" {
+  var plan = dialing_plan()
+  expect plan.remove(each("", "91", "9110")) is none
+  expect plan.size() == 3 and plan.refusal("911") == :clash("911")
+}
+
+test "entries are listed in the alphabet's order" {
+  var book = CodeBook<Int>.new("sad")
+  for number, code in ["d", "aa", "s", "as"] { book.insert(code, number) }
+  expect book.entries().map(entry => "{entry.code}={entry.value}") == ["s=2", "as=3", "aa=1", "d=0"]
+}

@@ -37,3 +37,8 @@ pub fn Alphabet.first_unknown(self, text: Str) -> Char? {
 
   none
 }
+
+// Returns a key that sorts codes in the alphabet's order.
+pub fn Alphabet.sort_key(self, code: Str) -> List<Size> {
+  code.chars.map(symbol => @ranks.get(symbol) else panic("a code has only the alphabet's symbols"))
+}

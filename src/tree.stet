@@ -19,9 +19,10 @@ type Node { link: Link? = none, depth: Size = 0, children: Map<Char, NodeId> = M
 // The root of an empty tree has no children either, but the empty text is never a code.
 fn Node.is_code(self) -> Bool { @depth > 0 and @children.is_empty() }
 
-pub type Tree { pub readonly alphabet: Alphabet, nodes: List<Node> }
+// `spare` lists the nodes that have been removed, whose places can be used again.
+pub type Tree { pub readonly alphabet: Alphabet, nodes: List<Node>, spare: List<NodeId> }
 
-pub fn Tree.new(take alphabet: Alphabet) -> Tree { Tree { alphabet, nodes: [Node {}] } }
+pub fn Tree.new(take alphabet: Alphabet) -> Tree { Tree { alphabet, nodes: [Node {}], spare: [] } }
 
 // Returns a code that begins the text, or that the text begins.
 pub fn Tree.find_clash(self, text: Str) -> Text? {
@@ -37,6 +38,12 @@ pub fn Tree.add(edit self, code: Str) {
   var id = @follow(code)
   symbols = code.char_list()
   for at in @nodes[id].depth..symbols.size { id = @add_leaf(id, symbols[at]) }
+}
+
+// Removes one of the codes, along with the beginnings that no other code has.
+pub fn Tree.remove(edit self, code: Str) {
+  var id = @follow(code)
+  while @nodes[id].is_code() { id = @remove_leaf(id) }
 }
 
 // Returns the node for the longest beginning of the text that has one.
@@ -58,8 +65,17 @@ fn Tree.symbols_of(self, id: NodeId) -> List<Char> {
 }
 
 fn Tree.add_leaf(edit self, parent: NodeId, symbol: Char) -> NodeId {
-  id = @nodes.size
-  @nodes.push(Node { link: Link { parent, symbol }, depth: @nodes[parent].depth + 1 })
+  leaf = Node { link: Link { parent, symbol }, depth: @nodes[parent].depth + 1 }
+  id = @spare.pop() else @nodes.size
+  if id == @nodes.size { @nodes.push(leaf) } else { @nodes[id] = leaf }
   @nodes[parent].children[symbol] = id
   id
+}
+
+// Returns the leaf's parent.
+fn Tree.remove_leaf(edit self, id: NodeId) -> NodeId {
+  link = @nodes[id].link else panic("the root is never removed")
+  @nodes[link.parent].children.swap_remove(link.symbol)
+  @spare.push(id)
+  link.parent
 }

@@ -1,0 +1,82 @@
+// Compares the book with a plain Map, which answers each question by trying every possibility.
+
+import codebook { CodeBook }
+import random
+
+// These take one to four bytes each, and aren't in Unicode's order.
+const all_symbols = "é1😀→"
+const longest = 4
+
+type AlphabetSize = Int where 1 <= it <= 4
+type Model { symbols: List<Char>, values: Map<Text, Int> = Map() }
+
+fn Model.clashes(self, code: Str) -> List<Text> {
+  @values.keys().filter(stored => stored.starts_with(code) or code.starts_with(stored))
+}
+
+fn Model.is_free(self, code: Str) -> Bool { not code.is_empty() and @clashes(code).is_empty() }
+
+// The book and the model, which are given the same random changes.
+type Pair { book: CodeBook<Int>, model: Model, rng: random.Rng }
+
+fn Pair.random_text(edit self, max_length: Int) -> Text {
+  var text = ""
+  for _ in 0..=@rng.below(max_length) {
+    text.push_char(@model.symbols[@rng.below(@model.symbols.size)])
+  }
+
+  text
+}
+
+fn Pair.stored_code(edit self) -> Text? {
+  codes = @model.values.keys()
+  @rng.choice(codes)
+}
+
+fn Pair.insert(edit self, code: Str, value: Int) {
+  if @model.is_free(code) {
+    expect @book.insert(code, value) succeeds
+    @model.values[code] = value
+  } else {
+    refusal = @book.refusal(code)
+    expect refusal is some(:clash(named)) and @model.clashes(code).has(named)
+    expect @book.insert(code, value) fails :clash(_)
+  }
+}
+
+fn Pair.remove(edit self, code: Str) {
+  expect @book.remove(code) == @model.values.swap_remove(code)
+}
+
+fn after_each_change<E>(size: AlphabetSize, seed: Int, check: fn(edit Pair) fails E) {
+  symbols = all_symbols.first_chars(size)
+  var pair = Pair {
+    book: CodeBook<Int>.new(symbols),
+    model: Model { symbols: symbols.char_list() },
+    rng: random.new(seed),
+  }
+
+  check(edit pair)
+  for step in 0..30 {
+    text = pair.random_text(longest)
+    match pair.rng.below(8) {
+      0 => pair.remove(text)
+      1 => if pair.stored_code() is some(code) { pair.remove(code) }
+      else => pair.insert(text, step)
+    }
+
+    check(edit pair)
+  }
+}
+
+test "the book holds what the model does" (size: AlphabetSize, seed: Int) {
+  after_each_change(size, seed, (edit pair) => {
+    entries = pair.book.entries()
+    expect pair.book.size() == pair.model.values.size and entries.size == pair.book.size()
+    for code, value in pair.model.values {
+      expect pair.book.get(code) == value
+      expect entries.any(entry => entry.code == code and entry.value == value)
+      expect entries.count(entry => entry.code.starts_with(code)) == 1
+    }
+  })
+}
