@@ -28,6 +28,23 @@ Refusal is Shown {
 // A stored code and its value. Both are borrowed, so making an Entry copies nothing.
 pub data Entry<Value: Owned> { code: Str, value: read Value }
 
+// What some input starts with. It's `:unfinished` if more symbols could make it a stored code, and
+// `:unknown` if none could.
+pub type Reading<Value: Owned> = found(Entry<Value>) | unfinished | unknown
+
+// Why a stream can't be read. Each case holds the byte offset at which the bad code starts, so
+// `stream[..at]` can be read, and `stream[at..]` is what's left.
+pub type ReadError = unfinished(Size) | unknown(Size)
+
+ReadError is Shown {
+  fn text(self) -> Text {
+    match self {
+      :unfinished(at) => "the stream ends partway through the code that starts at byte {at}"
+      :unknown(at) => "no stored code starts at byte {at}"
+    }
+  }
+}
+
 pub type CodeBook<Value: Owned> { tree: Tree, values: Map<Text, Value> }
 
 // Returns an empty book whose codes are made of these symbols, such as "0123456789".
@@ -78,4 +95,34 @@ pub fn CodeBook.remove(edit self, code: Str) -> Value? {
   value = try @values.swap_remove(code)
   @tree.remove(code)
   value
+}
+
+// Returns the entry whose code the input starts with, and ignores whatever follows that code. Call
+// it as each symbol arrives, to find a code the moment that it's complete.
+pub fn CodeBook.recognize(self, input: Str) -> Reading<Value> {
+  match @tree.start_of(input) {
+    :code(length) => {
+      code = input.first_chars(length)
+      :found(Entry { code, value: @values[code] })
+    }
+    :unfinished => :unfinished
+    :unknown => :unknown
+  }
+}
+
+// Splits a stream of codes, with nothing between them, into its entries.
+pub fn CodeBook.read(self, stream: Str) -> List<Entry<Value>> fails ReadError {
+  var entries = List<Entry<Value>>(), at: Size = 0
+  while at < stream.size {
+    match @recognize(stream[at..]) {
+      :found(entry) => {
+        at += entry.code.size
+        entries.push(entry)
+      }
+      :unfinished => fail :unfinished(at)
+      :unknown => fail :unknown(at)
+    }
+  }
+
+  entries
 }

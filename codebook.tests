@@ -60,3 +60,37 @@ test "entries are listed in the alphabet's order" {
   for number, code in ["d", "aa", "s", "as"] { book.insert(code, number) }
   expect book.entries().map(entry => "{entry.code}={entry.value}") == ["s=2", "as=3", "aa=1", "d=0"]
 }
+
+test "a code is recognized the moment that its last symbol arrives" {
+  plan = dialing_plan()
+  expect plan.recognize(each("", "9", "91")) is :unfinished
+  expect plan.recognize(each("911", "9110", "911#")) is :found(entry)
+    and entry.code == "911"
+    and entry.value == "emergency"
+  expect plan.recognize(each("8", "92", "91#")) is :unknown
+}
+
+test "an unbroken stream is read into its entries" {
+  plan = dialing_plan()
+  expect plan.read("42091142").map(entry => entry.code) == ["42", "0", "911", "42"]
+  expect plan.read("").is_empty()
+}
+
+test "a stream that can't be read says where its bad code starts, in bytes" {
+  var moves = CodeBook<Int>.new("←→")
+  moves.insert("←", 1)
+  moves.insert("→→", 2)
+  expect moves.read("←←→") fails :unfinished(6)
+  expect moves.read("←→←←") fails :unknown(3)
+  expect moves.read("→→ ←") fails :unknown(6)
+  expect "{ReadError.unknown(3)}" == "no stored code starts at byte 3"
+  expect "{ReadError.unfinished(6)}"
+    == "the stream ends partway through the code that starts at byte 6"
+}
+
+test "an empty book reads only an empty stream" {
+  book = CodeBook<Int>.new("01")
+  expect book.read("").is_empty()
+  expect book.read("0") fails :unknown(0)
+  expect book.recognize("") is :unknown
+}

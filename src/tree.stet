@@ -33,6 +33,18 @@ pub fn Tree.find_clash(self, text: Str) -> Text? {
   Text.from_chars(@symbols_of(id))
 }
 
+// How a text starts: with a code of this length, with only part of one, or with neither.
+pub type Start = code(Size) | unfinished | unknown
+
+// This looks no further into the text than the end of its first code.
+pub fn Tree.start_of(self, text: Str) -> Start {
+  node = @nodes[@follow(text)]
+  if node.is_code() { return :code(node.depth) }
+
+  is_all_read = text.first_chars(node.depth).size == text.size
+  if is_all_read and not node.children.is_empty() { :unfinished } else { :unknown }
+}
+
 // Adds a code that's in the alphabet and has no clash.
 pub fn Tree.add(edit self, code: Str) {
   var id = @follow(code)

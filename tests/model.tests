@@ -80,3 +80,29 @@ test "the book holds what the model does" (size: AlphabetSize, seed: Int) {
     }
   })
 }
+
+test "input is recognized just as the model would" (size: AlphabetSize, seed: Int) {
+  after_each_change(size, seed, (edit pair) => {
+    input = pair.random_text(longest + 1)
+    clashes = pair.model.clashes(input)
+    match pair.book.recognize(input) {
+      :found(entry) => expect clashes == [entry.code] and input.starts_with(entry.code)
+      :unfinished => expect clashes.any(code => code.size > input.size)
+      :unknown => expect clashes.is_empty()
+    }
+  })
+}
+
+test "any run of stored codes reads back as the same entries" (size: AlphabetSize, seed: Int) {
+  after_each_change(size, seed, (edit pair) => {
+    var run = List<Text>()
+    for _ in 0..pair.rng.below(8) { run.push(pair.stored_code() else break) }
+
+    stream = run.join("")
+    entries = pair.book.read(stream)
+    expect entries.size == run.size
+    for at, code in run {
+      expect entries[at].code == code and entries[at].value == pair.model.values[code]
+    }
+  })
+}
