@@ -5,6 +5,7 @@
 
 pub module
 
+import big
 import ./src/alphabet { Alphabet }
 import ./src/tree { Tree }
 
@@ -96,6 +97,11 @@ pub fn CodeBook.remove(edit self, code: Str) -> Value? {
   @tree.remove(code)
   value
 }
+
+// Returns exactly how many codes of this length `insert` would accept. They don't clash with each
+// other, so there's room for all of them at once. The count's digits grow with the length, so limit
+// a length that comes from outside.
+pub fn CodeBook.free_count(self, length: Size) -> big.Nat { @tree.free_count(length) }
 
 // Returns the entry whose code the input starts with, and ignores whatever follows that code. Call
 // it as each symbol arrives, to find a code the moment that it's complete.

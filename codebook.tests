@@ -94,3 +94,30 @@ test "an empty book reads only an empty stream" {
   expect book.read("0") fails :unknown(0)
   expect book.recognize("") is :unknown
 }
+
+test "the free count leaves out codes that begin or extend a stored one" {
+  plan = dialing_plan()
+  expect [0, 1, 2, 3, 4].map(length => "{plan.free_count(length)}")
+    == ["0", "7", "88", "889", "8890"]
+}
+
+test "the free count is exact beyond 128 bits" {
+  var book = CodeBook<Int>.new("0123456789")
+  expect book.free_count(60).decimal() == "1" + "0".repeat(60)
+  book.insert("7".repeat(50), 1)
+  expect book.free_count(45).decimal() == "9".repeat(45)
+  expect book.free_count(60).decimal() == "9".repeat(50) + "0".repeat(10)
+}
+
+test "a full book has no free codes, however long" {
+  var book = CodeBook<Int>.new("01")
+  for code in ["0", "10", "11"] { book.insert(code, 0) }
+  expect book.free_count(each(1, 2, 3, 1 << 56)).is_zero()
+}
+
+test "an alphabet of one symbol has room for one code" {
+  var book = CodeBook<Int>.new("a")
+  expect book.free_count(each(1, 5, 1 << 56)).to_u64() == 1
+  book.insert("aaa", 0)
+  expect book.free_count(each(1, 3, 5)).is_zero()
+}

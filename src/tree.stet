@@ -3,7 +3,9 @@
 //
 // The nodes are in one list, and nothing recurses, so a code can be of any length.
 
+import big { Nat }
 import ./alphabet { Alphabet }
+import ./openings { Openings }
 
 // A node's position in the list of nodes.
 type NodeId = Size
@@ -20,9 +22,18 @@ type Node { link: Link? = none, depth: Size = 0, children: Map<Char, NodeId> = M
 fn Node.is_code(self) -> Bool { @depth > 0 and @children.is_empty() }
 
 // `spare` lists the nodes that have been removed, whose places can be used again.
-pub type Tree { pub readonly alphabet: Alphabet, nodes: List<Node>, spare: List<NodeId> }
+pub type Tree {
+  pub readonly alphabet: Alphabet,
+  nodes: List<Node>,
+  spare: List<NodeId>,
+  openings: Openings,
+}
 
-pub fn Tree.new(take alphabet: Alphabet) -> Tree { Tree { alphabet, nodes: [Node {}], spare: [] } }
+pub fn Tree.new(take alphabet: Alphabet) -> Tree {
+  var tree = Tree { alphabet, nodes: [Node {}], spare: [], openings: Openings.new() }
+  tree.record_openings(root)
+  tree
+}
 
 // Returns a code that begins the text, or that the text begins.
 pub fn Tree.find_clash(self, text: Str) -> Text? {
@@ -43,6 +54,10 @@ pub fn Tree.start_of(self, text: Str) -> Start {
 
   is_all_read = text.first_chars(node.depth).size == text.size
   if is_all_read and not node.children.is_empty() { :unfinished } else { :unknown }
+}
+
+pub fn Tree.free_count(self, length: Size) -> Nat {
+  @openings.count_codes(length, @alphabet.symbols.size)
 }
 
 // Adds a code that's in the alphabet and has no clash.
@@ -81,6 +96,7 @@ fn Tree.add_leaf(edit self, parent: NodeId, symbol: Char) -> NodeId {
   id = @spare.pop() else @nodes.size
   if id == @nodes.size { @nodes.push(leaf) } else { @nodes[id] = leaf }
   @nodes[parent].children[symbol] = id
+  @record_openings(parent)
   id
 }
 
@@ -89,5 +105,12 @@ fn Tree.remove_leaf(edit self, id: NodeId) -> NodeId {
   link = @nodes[id].link else panic("the root is never removed")
   @nodes[link.parent].children.swap_remove(link.symbol)
   @spare.push(id)
+  @record_openings(link.parent)
   link.parent
+}
+
+fn Tree.record_openings(edit self, id: NodeId) {
+  node = @nodes[id]
+  count = if node.is_code() { 0 } else { @alphabet.symbols.size - node.children.size }
+  @openings.set(node.depth, id, count)
 }

@@ -16,6 +16,15 @@ fn Model.clashes(self, code: Str) -> List<Text> {
 
 fn Model.is_free(self, code: Str) -> Bool { not code.is_empty() and @clashes(code).is_empty() }
 
+fn Model.free_codes(self, length: Int) -> List<Text> {
+  var texts: List<Text> = [""]
+  for _ in 0..length {
+    texts = texts.flat_map(text => @symbols.map(symbol => "{text}{symbol}"))
+  }
+
+  texts.filter(text => @is_free(text))
+}
+
 // The book and the model, which are given the same random changes.
 type Pair { book: CodeBook<Int>, model: Model, rng: random.Rng }
 
@@ -104,5 +113,12 @@ test "any run of stored codes reads back as the same entries" (size: AlphabetSiz
     for at, code in run {
       expect entries[at].code == code and entries[at].value == pair.model.values[code]
     }
+  })
+}
+
+test "the free count is the number of free codes" (size: AlphabetSize, seed: Int) {
+  after_each_change(size, seed, (edit pair) => {
+    length = pair.rng.below(longest + 2)
+    expect pair.book.free_count(length).to_u64() == u64(pair.model.free_codes(length).size)
   })
 }
