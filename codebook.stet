@@ -103,6 +103,11 @@ pub fn CodeBook.remove(edit self, code: Str) -> Value? {
 // a length that comes from outside.
 pub fn CodeBook.free_count(self, length: Size) -> big.Nat { @tree.free_count(length) }
 
+// Returns a free code of this length, or none if there isn't one. Storing it leaves at least as
+// many codes free, at every length, as storing any other would. It isn't reserved until it's
+// inserted.
+pub fn CodeBook.suggest(self, length: Size) -> Text? { @tree.suggest(length) }
+
 // Returns the entry whose code the input starts with, and ignores whatever follows that code. Call
 // it as each symbol arrives, to find a code the moment that it's complete.
 pub fn CodeBook.recognize(self, input: Str) -> Reading<Value> {

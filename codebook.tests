@@ -121,3 +121,22 @@ test "an alphabet of one symbol has room for one code" {
   book.insert("aaa", 0)
   expect book.free_count(each(1, 3, 5)).is_zero()
 }
+
+test "a suggestion goes beside the stored codes, and spares the short ones" {
+  var book = CodeBook<Int>.new("01")
+  book.insert("110", 0)
+  expect book.suggest(1) == "0" and book.suggest(2) == "10" and book.suggest(3) == "111"
+  expect book.suggest(5) == "11100"
+}
+
+test "suggestions fill a new book in the alphabet's order, until it's full" {
+  var book = CodeBook<Int>.new("jfk")
+  for expected in ["jj", "jf", "jk", "fj", "ff", "fk", "kj", "kf", "kk"] {
+    expect book.suggest(2) == expected
+    book.insert(expected, 0)
+  }
+
+  expect book.suggest(each(1, 2, 3, 1 << 56)) is none
+}
+
+test "the empty code is never suggested" { expect CodeBook<Int>.new("01").suggest(0) is none }

@@ -21,6 +21,17 @@ pub fn Openings.set(edit self, depth: Size, node: Size, count: Size) {
   if count == 0 { level.by_node.swap_remove(node) } else { level.by_node[node] = count }
 }
 
+// Returns the deepest node that has an opening, of those whose depth is less than `length`. A tie
+// goes to the last in its level, so that a node that has just been opened is filled first.
+pub fn Openings.deepest_node(self, length: Size) -> Size? {
+  for depth in reverse 0..min(length, @levels.size) {
+    by_node = @levels[depth].by_node
+    if not by_node.is_empty() { return by_node.key_at(by_node.size - 1) }
+  }
+
+  none
+}
+
 // Returns how many codes of this length go through an opening.
 pub fn Openings.count_codes(self, length: Size, symbol_count: Size) -> Nat {
   base = Nat.from_u64(u64(symbol_count))

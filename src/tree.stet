@@ -60,6 +60,19 @@ pub fn Tree.free_count(self, length: Size) -> Nat {
   @openings.count_codes(length, @alphabet.symbols.size)
 }
 
+// A new code uses up one free code of each length from its opening's to its own, and the same
+// number of longer ones wherever it goes. So the deepest opening that fits is best at every length.
+pub fn Tree.suggest(self, length: Size) -> Text? {
+  id = try @openings.deepest_node(length)
+  opening = @alphabet.symbols.first_where(symbol => not @nodes[id].children.has(symbol))
+    else panic("a node in the index has an opening")
+
+  var symbols = @symbols_of(id)
+  symbols.push(opening)
+  symbols.grow_to(length, @alphabet.symbols[0])
+  Text.from_chars(symbols)
+}
+
 // Adds a code that's in the alphabet and has no clash.
 pub fn Tree.add(edit self, code: Str) {
   var id = @follow(code)

@@ -122,3 +122,28 @@ test "the free count is the number of free codes" (size: AlphabetSize, seed: Int
     expect pair.book.free_count(length).to_u64() == u64(pair.model.free_codes(length).size)
   })
 }
+
+// Returns how many codes of each length would be free, once this one was stored.
+fn counts_after(code: Str, free_by_length: [List<Text>]) -> List<Int> {
+  free_by_length.map(
+    free => free.count(other => not (other.starts_with(code) or code.starts_with(other)))
+  )
+}
+
+test "no free code leaves more room than the suggested one" (size: AlphabetSize, seed: Int) {
+  after_each_change(size, seed, (edit pair) => {
+    length = pair.rng.below(longest + 1)
+    free_by_length = List.filled_by(longest + 1, each_length => pair.model.free_codes(each_length))
+    rivals = free_by_length[length]
+    suggested = pair.book.suggest(length) else {
+      expect rivals.is_empty()
+      return
+    }
+
+    expect rivals.has(suggested)
+    best = counts_after(suggested, free_by_length)
+    for rival in rivals {
+      for at, count in counts_after(rival, free_by_length) { expect count <= best[at] }
+    }
+  })
+}
