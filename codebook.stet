@@ -26,6 +26,19 @@ Refusal is Shown {
   }
 }
 
+// Why a code can't be lengthened.
+pub type LengthenError = not_stored | empty_suffix | unknown_symbol(Char)
+
+LengthenError is Shown {
+  fn text(self) -> Text {
+    match self {
+      :not_stored => "only a stored code can be lengthened"
+      :empty_suffix => "a code has to be lengthened by at least one symbol"
+      :unknown_symbol(symbol) => "'{symbol}' isn't in the alphabet"
+    }
+  }
+}
+
 // A stored code and its value. Both are borrowed, so making an Entry copies nothing.
 pub data Entry<Value: Owned> { code: Str, value: read Value }
 
@@ -96,6 +109,20 @@ pub fn CodeBook.remove(edit self, code: Str) -> Value? {
   value = try @values.swap_remove(code)
   @tree.remove(code)
   value
+}
+
+// Moves a code's value to `code + suffix`, and returns that longer code. This frees a family of new
+// codes: once "9" has become "90", there's room for "91" to "99".
+pub fn CodeBook.lengthen(edit self, code: Str, suffix: Str) -> ignorable Text fails LengthenError {
+  if suffix.is_empty() { fail :empty_suffix }
+  if @tree.alphabet.first_unknown(suffix) is some(symbol) { fail :unknown_symbol(symbol) }
+  value = @values.swap_remove(code) else fail :not_stored
+
+  // It can't clash, since whatever clashed with it would have clashed with the shorter code.
+  longer = code + suffix
+  @tree.add(longer)
+  @values[longer] = value
+  longer
 }
 
 // Returns exactly how many codes of this length `insert` would accept. They don't clash with each

@@ -140,3 +140,35 @@ test "suggestions fill a new book in the alphabet's order, until it's full" {
 }
 
 test "the empty code is never suggested" { expect CodeBook<Int>.new("01").suggest(0) is none }
+
+test "a lengthened code keeps its value, and makes room for a family" {
+  var plan = dialing_plan()
+  expect plan.lengthen("0", "0") == "00"
+  expect plan.size() == 3 and plan.get("00") == "operator" and not plan.has("0")
+  expect plan.free_count(2).to_u64() == 88 + 9
+
+  // "40" would leave as much room, but the new family comes first.
+  for digit in 1..=9 {
+    expect plan.suggest(2) == "0{digit}"
+    plan.insert("0{digit}", "desk {digit}")
+  }
+}
+
+test "a code can be lengthened by several symbols, even in a full book" {
+  var book = CodeBook<Int>.new("01")
+  for number, code in ["0", "1"] { book.insert(code, number) }
+  book.lengthen("1", "01")
+  expect book.get("101") == 1 and book.suggest(2) == "11" and book.suggest(3) == "100"
+}
+
+test "a code that can't be lengthened stays as it was" {
+  var plan = dialing_plan()
+  expect plan.lengthen(each("", "4", "420", "7"), "0") fails :not_stored
+  expect plan.lengthen("42", "") fails :empty_suffix
+  expect plan.lengthen("42", "1#") fails :unknown_symbol('#')
+  expect plan.get("42") == "kitchen" and plan.refusal("420") == :clash("42")
+
+  expect "{LengthenError.not_stored}" == "only a stored code can be lengthened"
+  expect "{LengthenError.empty_suffix}" == "a code has to be lengthened by at least one symbol"
+  expect "{LengthenError.unknown_symbol('#')}" == "'#' isn't in the alphabet"
+}

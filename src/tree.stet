@@ -73,7 +73,8 @@ pub fn Tree.suggest(self, length: Size) -> Text? {
   Text.from_chars(symbols)
 }
 
-// Adds a code that's in the alphabet and has no clash.
+// Adds a code that's in the alphabet, and doesn't begin another. If a code begins it, that one is
+// no longer a leaf, and so is replaced.
 pub fn Tree.add(edit self, code: Str) {
   var id = @follow(code)
   symbols = code.char_list()

@@ -57,6 +57,12 @@ fn Pair.remove(edit self, code: Str) {
   expect @book.remove(code) == @model.values.swap_remove(code)
 }
 
+fn Pair.lengthen(edit self, code: Str, suffix: Str) {
+  expect @book.lengthen(code, suffix) == code + suffix
+  @model.values[code + suffix] = @model.values[code]
+  @model.values.swap_remove(code)
+}
+
 fn after_each_change<E>(size: AlphabetSize, seed: Int, check: fn(edit Pair) fails E) {
   symbols = all_symbols.first_chars(size)
   var pair = Pair {
@@ -71,6 +77,8 @@ fn after_each_change<E>(size: AlphabetSize, seed: Int, check: fn(edit Pair) fail
     match pair.rng.below(8) {
       0 => pair.remove(text)
       1 => if pair.stored_code() is some(code) { pair.remove(code) }
+      2 => if pair.stored_code() is some(code) { pair.lengthen(code, text.first_chars(2)) }
+      3 => if pair.book.suggest(text.char_count()) is some(code) { pair.insert(code, step) }
       else => pair.insert(text, step)
     }
 
