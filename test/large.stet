@@ -1,0 +1,87 @@
+// Tries a book with many codes, a very long code and a very wide alphabet, and prints how long
+// each took.
+
+import codebook { CodeBook }
+import random
+
+fn check(is_right: Bool, what: Str) {
+  if not is_right { panic("expected {what}") }
+}
+
+fn timed<E>(title: Str, work: fn() fails E) fails E {
+  start = Clock.monotonic()
+  work()
+  Console.print("{title}: {(Clock.monotonic() - start).ms()} ms")
+}
+
+// Stores suggested codes until none is left, and returns them joined together.
+fn fill(edit book: CodeBook<Int>, length: Size) -> Text {
+  var stream = ""
+  while book.suggest(length) is some(code) {
+    book.insert(code, book.size())
+    stream.add(code)
+  }
+
+  stream
+}
+
+fn try_a_full_book() {
+  var book = CodeBook<Int>.new("0123456789"), stream = ""
+  timed("suggest and insert a million codes", () => { stream = fill(edit book, 6) })
+  check(book.size() == 1_000_000 and book.free_count(9).is_zero(), "a full book")
+
+  timed("read them as a stream", () => {
+    entries = book.read(stream)
+    check(entries.size == 1_000_000, "every code to be read")
+    for at, entry in entries { check(entry.value == at, "the same entries") }
+  })
+
+  timed("list them", () => {
+    for at, entry in book.entries() { check(entry.value == at, "the entries in order") }
+  })
+
+  timed("lengthen them", () => for n in 0..1_000_000 { book.lengthen(n.zero_pad(6), "5") })
+  check(book.free_count(7).to_u64() == 9_000_000, "nine free codes beside each")
+
+  timed(
+    "remove them",
+    () => for n in 0..1_000_000 {
+      check(book.remove(n.zero_pad(6) + "5") == n, "each value to have moved")
+    },
+  )
+  check(book.free_count(1).to_u64() == 10, "an empty book")
+}
+
+fn try_scattered_codes() {
+  var book = CodeBook<Int>.new("0123456789"), rng = random.new(1)
+  while book.size() < 200_000 {
+    code = rng.below(10_000_000_000).zero_pad(10)
+    if not book.has(code) { book.insert(code, 0) }
+  }
+
+  check(book.free_count(10).to_u64() == 10_000_000_000 - 200_000, "the other codes to be free")
+}
+
+fn try_a_long_code() {
+  var book = CodeBook<Int>.new("01")
+  code = "1".repeat(200_000)
+  book.insert(code, 7)
+  check(book.refusal("1") == :clash(code), "the long code to be named")
+  check(book.suggest(code.size) == code[1..] + "0", "its neighbor to be suggested")
+  check(book.free_count(code.size).count_ones() == code.size, "all but one code to be free")
+  check(book.read(code + code).size == 2, "it to be read")
+  check(book.remove(code) == 7, "it to be removed")
+}
+
+fn try_a_wide_alphabet() {
+  symbols = List.filled_by(20_000, n => Char.of(u32(0x4e00 + n)) else panic("these are all Han"))
+  var book = CodeBook<Int>.new(Text.from_chars(symbols))
+  check(fill(edit book, 1) == Text.from_chars(symbols), "each symbol to be suggested in turn")
+}
+
+fn main() {
+  try_a_full_book()
+  timed("200,000 scattered codes", try_scattered_codes)
+  timed("a code of 200,000 symbols", try_a_long_code)
+  timed("an alphabet of 20,000 symbols", try_a_wide_alphabet)
+}
