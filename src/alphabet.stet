@@ -1,5 +1,7 @@
 // The symbols that a book's codes are written in.
 
+import ./words { word_of }
+
 pub type AlphabetError = empty | repeated(Char)
 
 AlphabetError is Shown {
@@ -14,9 +16,13 @@ AlphabetError is Shown {
 // `ranks` has each symbol's position in `symbols`.
 pub type Alphabet { pub readonly symbols: List<Char>, ranks: Map<Char, Size> }
   where symbols.size > 0
+  claim every rank, symbol in @symbols { @ranks.get(symbol) == rank }
+  claim every symbol, _ in @ranks { @symbols.has(symbol) }
 
 // A repeat is refused because it's probably a typo for a symbol that would then be missing.
 pub fn Alphabet.new(text: Str) -> Alphabet fails AlphabetError {
+  claim if succeeds { result.symbols == word_of(text) }
+
   symbols = text.char_list()
   if symbols.is_empty() { fail :empty }
 
@@ -31,6 +37,9 @@ pub fn Alphabet.new(text: Str) -> Alphabet fails AlphabetError {
 
 // Returns the first character of the text that isn't one of the symbols.
 pub fn Alphabet.first_unknown(self, text: Str) -> Char? {
+  claim (result is none) == every symbol in word_of(text) { @symbols.has(symbol) }
+  claim if result is some(symbol) { word_of(text).has(symbol) and not @symbols.has(symbol) }
+
   for symbol in text.chars {
     if not @ranks.has(symbol) { return symbol }
   }

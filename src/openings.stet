@@ -8,13 +8,28 @@ import big { Nat }
 
 // The nodes of one depth that have openings, and how many each has.
 type Level { by_node: Map<Size, Size> = Map(), total: Size = 0 }
+  claim @total == @by_node.entry_list().sum(entry => entry.value)
+  claim every _, count in @by_node { count > 0 }
 
 pub type Openings { levels: List<Level> }
 
-pub fn Openings.new() -> Openings { Openings { levels: [] } }
+pub fn Openings.new() -> Openings {
+  claim every depth: Size {
+    every node: Size { result.count_at(depth, node) == 0 }
+  }
+
+  Openings { levels: [] }
+}
 
 // Records how many openings a node now has.
 pub fn Openings.set(edit self, depth: Size, node: Size, count: Size) {
+  claim every at: Size {
+    every other: Size {
+      @count_at(at, other)
+        == if at == depth and other == node { count } else { (old self).count_at(at, other) }
+    }
+  }
+
   @levels.grow_to(depth + 1, Level {})
   edit level = @levels[depth]
   level.total += count - (level.by_node.get(node) else 0)
@@ -24,6 +39,18 @@ pub fn Openings.set(edit self, depth: Size, node: Size, count: Size) {
 // Returns the deepest node that has an opening, of those whose depth is less than `length`. A tie
 // goes to the last in its level, so that a node that has just been opened is filled first.
 pub fn Openings.deepest_node(self, length: Size) -> Size? {
+  claim if result is some(node) {
+    any depth in 0..length { @count_at(depth, node) > 0 }
+  }
+
+  claim every at in 0..length {
+    every other: Size {
+      if @count_at(at, other) > 0 {
+        result is some(node) and any depth in at..length { @count_at(depth, node) > 0 }
+      }
+    }
+  }
+
   for depth in reverse 0..min(length, @levels.size) {
     by_node = @levels[depth].by_node
     if not by_node.is_empty() { return by_node.key_at(by_node.size - 1) }
@@ -34,15 +61,61 @@ pub fn Openings.deepest_node(self, length: Size) -> Size? {
 
 // Returns how many codes of this length go through an opening.
 pub fn Openings.count_codes(self, length: Size, symbol_count: Size) -> Nat {
+  claim result.value() == @codes_through(length, symbol_count)
+
   base = Nat.from_u64(u64(symbol_count))
   reached = min(length, @levels.size)
 
   // A code is free if it extends a free code by one symbol, or ends at an opening.
   var count = Nat.zero()
   for depth in 0..reached {
+    invariant count.value() == @codes_through(depth, symbol_count)
+
     count = count.mul(base).add(Nat.from_u64(u64(@levels[depth].total)))
   }
 
+  proof counts_multiply_below_the_tree(self, reached, length, symbol_count)
+
   // The power may be huge, and a full book doesn't need it.
   if count.is_zero() { count } else { count.mul(base.pow(length - reached)) }
+}
+
+pub spec fn Openings.count_at(self, depth: Int, node: Size) -> Int {
+  claim result >= 0
+
+  if 0 <= depth < @levels.size { @levels[depth].by_node.get(node) else 0 } else { 0 }
+}
+
+// The nodes of this depth that have openings, each once.
+pub spec fn Openings.nodes_at(self, depth: Int) -> [Size] {
+  opaque
+
+  claim every node: Size { result.count_of(node) == Int(@count_at(depth, node) > 0) }
+  claim result.sum(node => @count_at(depth, node)) == @total_at(depth)
+
+  if 0 <= depth < @levels.size {
+    @levels[depth].by_node.entry_list().map(entry => entry.key)
+  } else {
+    []
+  }
+}
+
+pub spec fn Openings.total_at(self, depth: Int) -> Int {
+  if 0 <= depth < @levels.size { @levels[depth].total } else { 0 }
+}
+
+pub spec fn Openings.codes_through(self, length: Int, symbol_count: Int) -> Int {
+  if length <= 0 { return 0 }
+  @codes_through(length - 1, symbol_count) * symbol_count + @total_at(length - 1)
+}
+
+proof fn counts_multiply_below_the_tree(openings: Openings, reached: Int, length: Int, base: Int) {
+  require reached == length or openings.levels.size <= reached <= length
+  decreases length - reached
+  claim openings.codes_through(length, base)
+    == openings.codes_through(reached, base) * big.power(base, length - reached)
+
+  if reached < length {
+    counts_multiply_below_the_tree(openings, reached, length - 1, base)
+  }
 }

@@ -1,0 +1,58 @@
+// The terms that claims use for codes, and the lemmas that tie them to text. None of it is
+// compiled.
+//
+// A word is a text's list of symbols, which is easier to reason about than its UTF-8.
+
+pub spec fn word_of(text: Str) -> [Char] {
+  opaque
+
+  claim result == text.chars.remaining()
+  claim result.size == text.char_count() and result.size <= text.size
+  claim result.is_empty() == text.is_empty()
+  claim code_points(result) == utf8_chars(text)
+
+  text.char_list()
+}
+
+// One of the two begins the other, or they're equal.
+pub spec fn clash(a: [Char], b: [Char]) -> Bool { a.is_prefix_of(b) or b.is_prefix_of(a) }
+
+pub spec fn code_points(word: [Char]) -> [Int] { word.map(symbol => Int(u32(symbol))) }
+
+pub proof fn code_points_decide(a: [Char], b: [Char]) {
+  claim (code_points(a) == code_points(b)) == (a == b)
+
+  if code_points(a) == code_points(b) {
+    prove a.size == b.size
+    prove every i in 0..a.size { code_points(a)[i] == code_points(b)[i] and a[i] == b[i] }
+  }
+}
+
+pub proof fn words_decide(a: Str, b: Str) {
+  claim (word_of(a) == word_of(b)) == (a == b)
+
+  utf8_back(a, b)
+}
+
+pub proof fn words_join(a: Str, b: Str, whole: Str) {
+  require whole.bytes == a.bytes + b.bytes
+  claim word_of(whole) == word_of(a) + word_of(b)
+
+  utf8_chars_join(a, b)
+  code_points_decide(word_of(whole), word_of(a) + word_of(b))
+}
+
+pub proof fn words_begin_alike(start: Str, whole: Str) {
+  claim whole.starts_with(start) == word_of(start).is_prefix_of(word_of(whole))
+
+  if whole.starts_with(start) {
+    utf8_match(whole, start, 0)
+    words_join(start, whole[start.size..], whole)
+  }
+
+  if word_of(start).is_prefix_of(word_of(whole)) {
+    cut = whole.first_chars(word_of(start).size)
+    words_join(cut, whole[cut.size..], whole)
+    words_decide(cut, start)
+  }
+}
