@@ -8,6 +8,7 @@ pub module
 import big
 import ./src/alphabet { Alphabet }
 import ./src/tree { Tree }
+import ./src/words { word_of }
 
 // Why an alphabet can't be used: it's `:empty`, or has a `:repeated(symbol)`.
 pub type AlphabetError = alphabet.AlphabetError
@@ -60,9 +61,24 @@ ReadError is Shown {
 }
 
 pub type CodeBook<Value: Owned> { tree: Tree, values: Map<Text, Value> }
+  // No stored code ever begins another.
+  claim every a, _ in @values {
+    every b, _ in @values {
+      if b.starts_with(a) { a == b }
+    }
+  }
+  // The tree has just the codes that have values.
+  claim every code, _ in @values { @tree.has_code(word_of(code)) }
+  claim every word: List<Char> {
+    if @tree.has_code(word) {
+      any code, _ in @values { word_of(code) == word }
+    }
+  }
 
 // Returns an empty book whose codes are made of these symbols, such as "0123456789".
 pub fn CodeBook.new(symbols: Str) -> CodeBook<Value> fails AlphabetError {
+  claim if succeeds { result.size() == 0 and result.symbols() == word_of(symbols) }
+
   CodeBook { tree: Tree.new(Alphabet.new(symbols)), values: Map() }
 }
 
@@ -91,14 +107,29 @@ pub fn CodeBook.entries(self) -> List<Entry<Value>> {
 
 // Returns why `insert` would refuse this code, or none if the code is free.
 pub fn CodeBook.refusal(self, code: Str) -> Refusal? {
+  claim (result is none) == @is_free(code)
+  claim if result is some(reason) { @is_true_of(code, reason) }
+
+  proof tree_agrees(self, code)
+
   // A stream couldn't show how many empty codes it held.
   if code.is_empty() { return :empty }
   if @tree.alphabet.first_unknown(code) is some(symbol) { return :unknown_symbol(symbol) }
-  :clash(try @tree.find_clash(code))
+  stored = try @tree.find_clash(code)
+  proof tree_agrees(self, stored)
+  :clash(stored)
 }
 
 // Stores a value under a free code. It never replaces a value, since a code clashes with itself.
 pub fn CodeBook.insert(edit self, code: Str, take value: Value) fails Refusal {
+  claim succeeds == (old self).is_free(code)
+  claim if fails reason { @is_true_of(code, reason) and identical(self, old self) }
+  claim if succeeds { identical(@get(code), some(old value)) }
+  claim every other: Text {
+    other == code or identical(@get(other), (old self).get(other))
+  }
+
+  proof tree_agrees(self, code)
   if @refusal(code) is some(reason) { fail reason }
   @tree.add(code)
   @values[code] = value
@@ -106,6 +137,12 @@ pub fn CodeBook.insert(edit self, code: Str, take value: Value) fails Refusal {
 
 // Frees a code and returns its value, or returns none if it isn't stored.
 pub fn CodeBook.remove(edit self, code: Str) -> Value? {
+  claim identical(result, (old self).get(code)) and not @has(code)
+  claim every other: Text {
+    other == code or identical(@get(other), (old self).get(other))
+  }
+
+  proof tree_agrees(self, code)
   value = try @values.swap_remove(code)
   @tree.remove(code)
   value
@@ -114,12 +151,28 @@ pub fn CodeBook.remove(edit self, code: Str) -> Value? {
 // Moves a code's value to `code + suffix`, and returns that longer code. This frees a family of new
 // codes: once "9" has become "90", there's room for "91" to "99".
 pub fn CodeBook.lengthen(edit self, code: Str, suffix: Str) -> ignorable Text fails LengthenError {
+  claim succeeds == ((old self).has(code) and (old self).is_well_formed(suffix))
+  claim if fails { identical(self, old self) }
+  claim if succeeds {
+    result == code + suffix
+      and not (old self).has(result)
+      and not @has(code)
+      and identical(@get(result), (old self).get(code))
+      and every other: Text {
+        other == code or other == result or identical(@get(other), (old self).get(other))
+      }
+  }
+
+  proof tree_agrees(self, code)
   if suffix.is_empty() { fail :empty_suffix }
   if @tree.alphabet.first_unknown(suffix) is some(symbol) { fail :unknown_symbol(symbol) }
   value = @values.swap_remove(code) else fail :not_stored
 
   // It can't clash, since whatever clashed with it would have clashed with the shorter code.
   longer = code + suffix
+  proof words.words_join(code, suffix, longer)
+  proof tree_agrees(old self, longer)
+  proof tree.codes_are_in_the_alphabet(@tree, word_of(code))
   @tree.add(longer)
   @values[longer] = value
   longer
@@ -163,4 +216,41 @@ pub fn CodeBook.read(self, stream: Str) -> List<Entry<Value>> fails ReadError {
   }
 
   entries
+}
+
+// The claims above are written in terms of these definitions, which are never compiled.
+
+pub spec fn clashes(a: Str, b: Str) -> Bool { a.starts_with(b) or b.starts_with(a) }
+
+pub spec fn CodeBook.is_well_formed(self, code: Str) -> Bool {
+  not code.is_empty() and every symbol in word_of(code) { @symbols().has(symbol) }
+}
+
+pub spec fn CodeBook.is_free(self, code: Str) -> Bool {
+  @is_well_formed(code) and every stored, _ in @values { not clashes(stored, code) }
+}
+
+pub spec fn CodeBook.is_true_of(self, code: Str, reason: Refusal) -> Bool {
+  match reason {
+    :empty => code.is_empty()
+    :unknown_symbol(symbol) => word_of(code).has(symbol) and not @symbols().has(symbol)
+    :clash(stored) => @has(stored) and clashes(stored, code)
+  }
+}
+
+// What the tree says of a text's symbols is what the stored codes say of the text.
+proof fn tree_agrees<Value: Owned>(book: CodeBook<Value>, text: Str) {
+  claim every stored, _ in book.values {
+    text.starts_with(stored) == word_of(stored).is_prefix_of(word_of(text))
+      and stored.starts_with(text) == word_of(text).is_prefix_of(word_of(stored))
+      and (stored == text) == (word_of(stored) == word_of(text))
+  } by {
+    words.words_begin_alike(stored, text)
+    words.words_begin_alike(text, stored)
+    words.words_decide(stored, text)
+  }
+
+  claim book.tree.has_code(word_of(text)) == book.has(text)
+  claim book.tree.is_free(word_of(text))
+    == (not text.is_empty() and every stored, _ in book.values { not clashes(stored, text) })
 }

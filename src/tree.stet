@@ -3,9 +3,12 @@
 //
 // The nodes are in one list, and nothing recurses, so a code can be of any length.
 
+part proofs/shape
+
 import big { Nat }
 import ./alphabet { Alphabet }
 import ./openings { Openings }
+import ./words { clash, word_of }
 
 // A node's position in the list of nodes.
 type NodeId = Size
@@ -15,11 +18,20 @@ const root: NodeId = 0
 // How a node is reached from the one above it.
 type Link { parent: NodeId, symbol: Char }
 
-// The root has no link.
-type Node { link: Link? = none, depth: Size = 0, children: Map<Char, NodeId> = Map() }
+// The root has no link, and nor does a node that has been removed.
+type Node {
+  link: Link? = none,
+  depth: Size = 0,
+  children: Map<Char, NodeId> = Map(),
+  word: ProofOnly<List<Char>> = proof_only([]),
+}
 
 // The root of an empty tree has no children either, but the empty text is never a code.
 fn Node.is_code(self) -> Bool { @depth > 0 and @children.is_empty() }
+
+fn Node.opening_count(self, alphabet: Alphabet) -> Int {
+  if @is_code() { 0 } else { alphabet.symbols.size - @children.size }
+}
 
 // `spare` lists the nodes that have been removed, whose places can be used again.
 pub type Tree {
@@ -28,20 +40,102 @@ pub type Tree {
   spare: List<NodeId>,
   openings: Openings,
 }
+  claim @nodes.size > 0 and @nodes[root].depth == 0
+  claim every node in @nodes {
+    node.depth == node.word.size and (node.link is none) == (node.depth == 0)
+  }
+  claim every node in @nodes { node.depth <= Size.max_items() }
+  // The links up and the links down agree, and spell each node's word.
+  claim every id, node in @nodes {
+    if node.link is some(link) {
+      @is_in_use(link.parent)
+        and @nodes[link.parent].children.get(link.symbol) == id
+        and node.word == @nodes[link.parent].word + [link.symbol]
+    }
+  }
+  claim every parent, node in @nodes {
+    every symbol: Char {
+      if node.children.get(symbol) is some(child) {
+        @alphabet.symbols.has(symbol)
+          and child < @nodes.size
+          and @nodes[child].link == Link { parent, symbol }
+      }
+    }
+  }
+  claim every a in 0..@nodes.size {
+    every b in 0..@nodes.size {
+      if @is_in_use(a) and @is_in_use(b) and @nodes[a].word == @nodes[b].word { a == b }
+    }
+  }
+  claim every id in @spare { id < @nodes.size and not @is_in_use(id) }
+  claim every j in 0..@spare.size {
+    every i in 0..j { @spare[i] != @spare[j] }
+  }
+  // The index of openings is never out of date.
+  claim every depth: Size {
+    every id: NodeId {
+      @openings.count_at(depth, id)
+        == if @is_in_use(id) and @nodes[id].depth == depth {
+          @nodes[id].opening_count(@alphabet)
+        } else {
+          0
+        }
+    }
+  }
+
+spec fn Tree.is_in_use(self, id: Int) -> Bool {
+  0 <= id < @nodes.size and (id == root or @nodes[id].depth > 0)
+}
+
+pub spec fn Tree.has_code(self, word: [Char]) -> Bool {
+  any node in @nodes { node.is_code() and node.word == word }
+}
+
+// This doesn't ask whether the word is in the alphabet.
+pub spec fn Tree.is_free(self, word: [Char]) -> Bool {
+  word.size > 0 and every node in @nodes {
+    if node.is_code() { not clash(node.word, word) }
+  }
+}
+
+// Following the word from the root leads to this node, and no further.
+spec fn Tree.stops_at(self, word: [Char], id: Int) -> Bool {
+  @is_in_use(id)
+    and @nodes[id].word.is_prefix_of(word)
+    and (@nodes[id].word.size == word.size
+      or not @nodes[id].children.has(word[@nodes[id].word.size]))
+}
 
 pub fn Tree.new(take alphabet: Alphabet) -> Tree {
-  var tree = Tree { alphabet, nodes: [Node {}], spare: [], openings: Openings.new() }
-  tree.record_openings(root)
-  tree
+  claim result.alphabet.symbols == (old alphabet).symbols
+  claim every word: List<Char> { not result.has_code(word) }
+
+  var openings = Openings.new()
+  openings.set(0, root, alphabet.symbols.size)
+  Tree { alphabet, nodes: [Node {}], spare: [], openings }
 }
 
 // Returns a code that begins the text, or that the text begins.
 pub fn Tree.find_clash(self, text: Str) -> Text? {
+  claim if not text.is_empty() { (result is none) == @is_free(word_of(text)) }
+  claim if not text.is_empty() and result is some(code) {
+    @has_code(word_of(code)) and clash(word_of(code), word_of(text))
+  }
+
   var id = @follow(text)
+  proof free_past_an_opening(self, word_of(text), id)
   if not @nodes[id].is_code() and @nodes[id].depth < text.char_count() { return none }
 
-  while not @nodes[id].children.is_empty() { id = @nodes[id].children.value_at(0) }
-  Text.from_chars(@symbols_of(id))
+  spec stop = id
+  while not @nodes[id].children.is_empty() {
+    invariant @is_in_use(id) and @nodes[stop].word.is_prefix_of(@nodes[id].word)
+    invariant if @nodes[stop].is_code() { id == stop }
+
+    prove @nodes[id].children.get(@nodes[id].children.key_at(0)) == @nodes[id].children.value_at(0)
+    id = @nodes[id].children.value_at(0)
+  }
+
+  words.text_of(@symbols_of(id))
 }
 
 // How a text starts: with a code of this length, with only part of one, or with neither.
@@ -70,34 +164,106 @@ pub fn Tree.suggest(self, length: Size) -> Text? {
   var symbols = @symbols_of(id)
   symbols.push(opening)
   symbols.grow_to(length, @alphabet.symbols[0])
-  Text.from_chars(symbols)
+  words.text_of(symbols)
 }
 
 // Adds a code that's in the alphabet, and doesn't begin another. If a code begins it, that one is
 // no longer a leaf, and so is replaced.
 pub fn Tree.add(edit self, code: Str) {
+  spec added = word_of(code)
+
+  proved require every symbol in added { @alphabet.symbols.has(symbol) }
+  proved require added.size > 0
+  proved require every word: List<Char> {
+    if @has_code(word) { not added.is_prefix_of(word) }
+  }
+
+  claim identical(@alphabet, old @alphabet)
+  claim every word: List<Char> {
+    @has_code(word)
+      == (word == added or ((old self).has_code(word) and not word.is_prefix_of(added)))
+  }
+
   var id = @follow(code)
+  spec stem = @nodes[id].word
+  proof only_the_stop_can_begin(self, added, id)
+  proof if stem.size > 0 { leads_to_a_code(self, id) }
+  prove stem.size < added.size
+
   symbols = code.char_list()
-  for at in @nodes[id].depth..symbols.size { id = @add_leaf(id, symbols[at]) }
+  for at in @nodes[id].depth..symbols.size {
+    invariant identical(@alphabet, old @alphabet)
+    invariant @stops_at(added, id) and @nodes[id].word == added[..at]
+    invariant every word: List<Char> {
+      @has_code(word)
+        == if at == stem.size {
+          (old self).has_code(word)
+        } else {
+          word == added[..at] or ((old self).has_code(word) and word != stem)
+        }
+    }
+
+    invariant if at > stem.size { not (old self).has_code(added[..at]) }
+
+    id = @add_leaf(id, symbols[at])
+  }
 }
 
 // Removes one of the codes, along with the beginnings that no other code has.
 pub fn Tree.remove(edit self, code: Str) {
+  spec removed = word_of(code)
+
+  proved require @has_code(removed)
+  claim identical(@alphabet, old @alphabet)
+  claim every word: List<Char> {
+    @has_code(word) == ((old self).has_code(word) and word != removed)
+  }
+
   var id = @follow(code)
-  while @nodes[id].is_code() { id = @remove_leaf(id) }
+  proof only_the_stop_can_begin(self, removed, id)
+
+  while @nodes[id].is_code() {
+    invariant identical(@alphabet, old @alphabet)
+    invariant @is_in_use(id) and @nodes[id].word.is_prefix_of(removed)
+    invariant every word: List<Char> {
+      @has_code(word)
+        == if word == @nodes[id].word {
+          @nodes[id].is_code()
+        } else {
+          (old self).has_code(word) and word != removed
+        }
+    }
+
+    decreases @nodes[id].depth
+
+    id = @remove_leaf(id)
+  }
 }
 
 // Returns the node for the longest beginning of the text that has one.
 fn Tree.follow(self, text: Str) -> NodeId {
+  claim @stops_at(word_of(text), result)
+
   var id = root
-  for symbol in text.chars { id = @nodes[id].children.get(symbol) else break }
+  for symbol in text.chars {
+    invariant @is_in_use(id) and @nodes[id].word + _rest.chars.remaining() == word_of(text)
+
+    id = @nodes[id].children.get(symbol) else break
+  }
+
   id
 }
 
 // Returns the symbols that lead from the root to a node.
 fn Tree.symbols_of(self, id: NodeId) -> List<Char> {
+  proved require id < @nodes.size
+  claim result == @nodes[id].word
+
   var backward = List<Char>(), at = id
   while @nodes[at].link is some(link) {
+    invariant at < @nodes.size and @nodes[at].word + backward.reversed() == @nodes[id].word
+    decreases @nodes[at].depth
+
     backward.push(link.symbol)
     at = link.parent
   }
@@ -106,25 +272,49 @@ fn Tree.symbols_of(self, id: NodeId) -> List<Char> {
 }
 
 fn Tree.add_leaf(edit self, parent: NodeId, symbol: Char) -> NodeId {
-  leaf = Node { link: Link { parent, symbol }, depth: @nodes[parent].depth + 1 }
+  proved require @is_in_use(parent) and not @nodes[parent].children.has(symbol)
+  proved require @alphabet.symbols.has(symbol) and @nodes[parent].depth < Size.max_items()
+  claim identical(@alphabet, old @alphabet)
+  claim @is_in_use(result) and @nodes[result].is_code()
+  claim @nodes[result].word == (old @nodes)[parent].word + [symbol]
+  claim every word: List<Char> {
+    @has_code(word)
+      == (word == @nodes[result].word
+        or ((old self).has_code(word) and word != (old @nodes)[parent].word))
+  }
+
+  leaf = Node {
+    link: Link { parent, symbol },
+    depth: @nodes[parent].depth + 1,
+    word: proof_only(@nodes[parent].word + [symbol]),
+  }
+
   id = @spare.pop() else @nodes.size
   if id == @nodes.size { @nodes.push(leaf) } else { @nodes[id] = leaf }
   @nodes[parent].children[symbol] = id
-  @record_openings(parent)
+  @openings.set(@nodes[parent].depth, parent, @nodes[parent].opening_count(@alphabet))
   id
 }
 
 // Returns the leaf's parent.
 fn Tree.remove_leaf(edit self, id: NodeId) -> NodeId {
-  link = @nodes[id].link else panic("the root is never removed")
-  @nodes[link.parent].children.swap_remove(link.symbol)
-  @spare.push(id)
-  @record_openings(link.parent)
-  link.parent
-}
+  proved require id < @nodes.size and @nodes[id].is_code()
+  claim identical(@alphabet, old @alphabet)
+  claim @is_in_use(result) and @nodes[result].depth < (old @nodes)[id].depth
+  claim @nodes[result].word.is_prefix_of((old @nodes)[id].word)
+  claim every word: List<Char> {
+    @has_code(word)
+      == if word == @nodes[result].word {
+        @nodes[result].is_code()
+      } else {
+        (old self).has_code(word) and word != (old @nodes)[id].word
+      }
+  }
 
-fn Tree.record_openings(edit self, id: NodeId) {
-  node = @nodes[id]
-  count = if node.is_code() { 0 } else { @alphabet.symbols.size - node.children.size }
-  @openings.set(node.depth, id, count)
+  Link { parent, symbol } = @nodes[id].link else panic("the root is never removed")
+  @nodes[id] = Node {}
+  @spare.push(id)
+  @nodes[parent].children.swap_remove(symbol)
+  @openings.set(@nodes[parent].depth, parent, @nodes[parent].opening_count(@alphabet))
+  parent
 }

@@ -1,5 +1,4 @@
-// The terms that claims use for codes, and the lemmas that tie them to text. None of it is
-// compiled.
+// The terms that claims use for codes, and the lemmas that tie them to text.
 //
 // A word is a text's list of symbols, which is easier to reason about than its UTF-8.
 
@@ -12,6 +11,14 @@ pub spec fn word_of(text: Str) -> [Char] {
   claim code_points(result) == utf8_chars(text)
 
   text.char_list()
+}
+
+pub fn text_of(word: [Char]) -> Text {
+  claim word_of(result) == word
+
+  text = Text.from_chars(word)
+  proof code_points_decide(word_of(text), word)
+  text
 }
 
 // One of the two begins the other, or they're equal.

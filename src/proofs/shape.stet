@@ -1,0 +1,124 @@
+// Why the shape of the tree says which words clash with its codes.
+
+part of tree
+
+// The node at this depth, on the way from the root to another.
+spec fn Tree.ancestor(self, id: Int, depth: Int) -> Int {
+  opaque
+
+  require @is_in_use(id), 0 <= depth <= @nodes[id].depth
+  decreases @nodes[id].depth
+  claim @is_in_use(result) and @nodes[result].word == @nodes[id].word[..depth]
+  claim if depth < @nodes[id].depth {
+    @nodes[result].children.has(@nodes[id].word[depth])
+  } else {
+    result == id
+  }
+
+  if @nodes[id].link is some(link) and depth < @nodes[id].depth {
+    @ancestor(link.parent, depth)
+  } else {
+    id
+  }
+}
+
+// If one node's word begins a deeper one's, then it has a child that leads there.
+proof fn has_a_child_toward(tree: Tree, upper: Int, lower: Int) {
+  require tree.is_in_use(upper), tree.is_in_use(lower)
+  require tree.nodes[upper].word.is_prefix_of(tree.nodes[lower].word)
+  claim upper == lower
+    or (tree.nodes[upper].depth < tree.nodes[lower].depth
+      and tree.nodes[upper].children.has(tree.nodes[lower].word[tree.nodes[upper].depth]))
+
+  prove tree.ancestor(lower, tree.nodes[upper].depth) == upper
+}
+
+spec fn greatest_depth(nodes: [Node]) -> Int {
+  opaque
+
+  claim every node in nodes { node.depth <= result }
+
+  last = nodes.last() else return 0
+  max(greatest_depth(nodes[..nodes.size - 1]), last.depth)
+}
+
+// A leaf that's at or below a node.
+spec fn Tree.leaf_below(self, id: Int) -> Int {
+  opaque
+
+  require @is_in_use(id)
+  decreases greatest_depth(@nodes) - @nodes[id].depth
+  claim @is_in_use(result) and @nodes[result].children.is_empty()
+  claim @nodes[id].word.is_prefix_of(@nodes[result].word)
+
+  children = @nodes[id].children
+  if children.is_empty() { id } else { @leaf_below(children[children.key_at(0)]) }
+}
+
+proof fn leads_to_a_code(tree: Tree, id: Int) {
+  require tree.is_in_use(id), id != root or not tree.nodes[id].children.is_empty()
+  claim tree.nodes[tree.leaf_below(id)].is_code()
+  claim tree.has_code(tree.nodes[tree.leaf_below(id)].word)
+}
+
+// A code that clashes with a word is where that word stops, or else is below the whole word.
+proof fn clash_is_at_the_stop(tree: Tree, word: [Char], stop: Int, code: Int) {
+  require tree.stops_at(word, stop), 0 <= code < tree.nodes.size
+  require tree.nodes[code].is_code(), clash(tree.nodes[code].word, word)
+  claim code == stop
+    or (tree.nodes[stop].word == word
+      and not tree.nodes[stop].children.is_empty()
+      and word.size < tree.nodes[code].depth)
+
+  if tree.nodes[code].depth <= tree.nodes[stop].depth {
+    has_a_child_toward(tree, code, stop)
+  } else {
+    has_a_child_toward(tree, stop, code)
+  }
+}
+
+proof fn only_the_stop_can_begin(tree: Tree, word: [Char], stop: Int) {
+  require tree.stops_at(word, stop)
+  claim every code: List<Char> {
+    if tree.has_code(code) and code.is_prefix_of(word) {
+      code == tree.nodes[stop].word and tree.nodes[stop].is_code()
+    }
+  }
+
+  prove every id, node in tree.nodes {
+    if node.is_code() and node.word.is_prefix_of(word) { id == stop }
+  } by {
+    clash_is_at_the_stop(tree, word, stop, id)
+  }
+}
+
+proof fn free_past_an_opening(tree: Tree, word: [Char], stop: Int) {
+  require tree.stops_at(word, stop)
+  claim tree.is_free(word)
+    == (tree.nodes[stop].depth < word.size and not tree.nodes[stop].is_code())
+
+  prove every id, node in tree.nodes {
+    if node.is_code() and clash(node.word, word) { id == stop or tree.nodes[stop].word == word }
+  } by {
+    clash_is_at_the_stop(tree, word, stop, id)
+  }
+
+  if stop != root { leads_to_a_code(tree, stop) }
+}
+
+proof fn nodes_are_in_the_alphabet(tree: Tree, id: Int) {
+  require tree.is_in_use(id)
+  decreases tree.nodes[id].depth
+  claim every symbol in tree.nodes[id].word { tree.alphabet.symbols.has(symbol) }
+
+  if tree.nodes[id].link is some(link) { nodes_are_in_the_alphabet(tree, link.parent) }
+}
+
+pub proof fn codes_are_in_the_alphabet(tree: Tree, code: [Char]) {
+  require tree.has_code(code)
+  claim every symbol in code { tree.alphabet.symbols.has(symbol) }
+
+  if tree.nodes.find_where(node => node.is_code() and node.word == code) is some(id) {
+    nodes_are_in_the_alphabet(tree, id)
+  }
+}
