@@ -191,9 +191,22 @@ pub fn CodeBook.suggest(self, length: Size) -> Text? { @tree.suggest(length) }
 // Returns the entry whose code the input starts with, and ignores whatever follows that code. Call
 // it as each symbol arrives, to find a code the moment that it's complete.
 pub fn CodeBook.recognize(self, input: Str) -> Reading<Value> {
+  claim match result {
+    :found(entry) => @holds(entry) and input.starts_with(entry.code)
+    :unfinished => any stored, _ in @values { stored.starts_with(input) and stored != input }
+    :unknown => every stored, _ in @values { not clashes(stored, input) }
+  }
+
+  claim every code: Text {
+    if @has(code) and input.starts_with(code) { result is :found(entry) and entry.code == code }
+  }
+
+  proof tree_agrees(self, input)
   match @tree.start_of(input) {
     :code(length) => {
       code = input.first_chars(length)
+      proof words.first_chars_are_first_symbols(input, length)
+      proof tree_agrees(self, code)
       :found(Entry { code, value: @values[code] })
     }
     :unfinished => :unfinished
@@ -203,8 +216,45 @@ pub fn CodeBook.recognize(self, input: Str) -> Reading<Value> {
 
 // Splits a stream of codes, with nothing between them, into its entries.
 pub fn CodeBook.read(self, stream: Str) -> List<Entry<Value>> fails ReadError {
+  // Any run of stored codes, joined together, reads back as the same entries.
+  claim every run: List<Text> {
+    if @is_run(run, stream) {
+      succeeds and result.size == run.size and every i, entry in result { entry.code == run[i] }
+    }
+  }
+
+  // Nothing is skipped or made up, and each code comes with its own value.
+  claim if succeeds { result.flat_map(entry => entry.code.bytes) == stream.bytes }
+  claim if succeeds {
+    every entry in result { @holds(entry) }
+  }
+
   var entries = List<Entry<Value>>(), at: Size = 0
   while at < stream.size {
+    invariant at <= stream.size and stream.is_boundary(at)
+    invariant entries.flat_map(entry => entry.code.bytes) == stream.bytes[..at]
+    invariant every entry in entries { @holds(entry) }
+    invariant every run: List<Text> {
+      if @is_run(run, stream) {
+        entries.size <= run.size
+          and @is_run(run[entries.size..], stream.bytes[at..])
+          and every i, entry in entries { entry.code == run[i] }
+      }
+    }
+
+    decreases stream.size - at
+
+    prove every run: List<Text> {
+      if @is_run(run, stream) {
+        entries.size < run.size
+          and @has(run[entries.size])
+          and stream.bytes[at..].starts_with(run[entries.size])
+          and @is_run(run[entries.size + 1..], stream.bytes[at + run[entries.size].size..])
+      }
+    } by {
+      run_starts_with_its_first_code(self, run[entries.size..], stream.bytes[at..])
+    }
+
     match @recognize(stream[at..]) {
       :found(entry) => {
         at += entry.code.size
@@ -236,6 +286,31 @@ pub spec fn CodeBook.is_true_of(self, code: Str, reason: Refusal) -> Bool {
     :unknown_symbol(symbol) => word_of(code).has(symbol) and not @symbols().has(symbol)
     :clash(stored) => @has(stored) and clashes(stored, code)
   }
+}
+
+pub spec fn CodeBook.holds(self, entry: Entry<Value>) -> Bool {
+  @get(entry.code) is some(value) and identical(value, entry.value)
+}
+
+// The codes are all stored, and joining them makes the stream.
+pub spec fn CodeBook.is_run(self, codes: [Text], stream: [u8]) -> Bool {
+  opaque
+
+  claim if result { codes.is_empty() == stream.is_empty() }
+
+  (every code in codes { @has(code) }) and codes.flat_map(code => code.bytes) == stream
+}
+
+proof fn run_starts_with_its_first_code<Value: Owned>(
+  book: CodeBook<Value>,
+  codes: [Text],
+  stream: [u8],
+) {
+  require book.is_run(codes, stream), stream.size > 0
+  claim codes.size > 0 and book.has(codes[0]) and stream.starts_with(codes[0])
+  claim book.is_run(codes[1..], stream[codes[0].size..])
+
+  flat_map_join([codes[0]], codes[1..], code => code.bytes)
 }
 
 // What the tree says of a text's symbols is what the stored codes say of the text.

@@ -143,7 +143,38 @@ pub type Start = code(Size) | unfinished | unknown
 
 // This looks no further into the text than the end of its first code.
 pub fn Tree.start_of(self, text: Str) -> Start {
-  node = @nodes[@follow(text)]
+  spec input = word_of(text)
+
+  claim if result is :code(length) { length <= input.size and @has_code(input[..length]) }
+  claim every word: List<Char> {
+    if @has_code(word) and word.is_prefix_of(input) { result is :code(_) }
+  }
+
+  claim if result is :unfinished {
+    any word: List<Char> { @has_code(word) and input.is_prefix_of(word) }
+  }
+
+  claim if result is :unknown {
+    every word: List<Char> {
+      if @has_code(word) { not clash(word, input) }
+    }
+  }
+
+  id = @follow(text)
+  proof {
+    only_the_stop_can_begin(self, input, id)
+    free_past_an_opening(self, input, id)
+    if not @nodes[id].children.is_empty() { leads_to_a_code(self, id) }
+    prove every other, each_node in @nodes {
+      if each_node.is_code() { not @nodes[root].children.is_empty() }
+    } by {
+      has_a_child_toward(self, root, other)
+    }
+
+    words.first_chars_are_first_symbols(text, @nodes[id].depth)
+  }
+
+  node = @nodes[id]
   if node.is_code() { return :code(node.depth) }
 
   is_all_read = text.first_chars(node.depth).size == text.size

@@ -63,3 +63,12 @@ pub proof fn words_begin_alike(start: Str, whole: Str) {
     words_decide(cut, start)
   }
 }
+
+pub proof fn first_chars_are_first_symbols(text: Str, count: Size) {
+  require count <= word_of(text).size
+  claim word_of(text.first_chars(count)) == word_of(text)[..count]
+  claim (text.first_chars(count).size == text.size) == (count == word_of(text).size)
+
+  start = text.first_chars(count)
+  words_join(start, text[start.size..], text)
+}
