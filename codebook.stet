@@ -5,10 +5,12 @@
 
 pub module
 
+part proofs/book
+
 import big
 import ./src/alphabet { Alphabet }
 import ./src/tree { Tree }
-import ./src/words { word_of }
+import ./src/words { all_words, word_of }
 
 // Why an alphabet can't be used: it's `:empty`, or has a `:repeated(symbol)`.
 pub type AlphabetError = alphabet.AlphabetError
@@ -181,7 +183,12 @@ pub fn CodeBook.lengthen(edit self, code: Str, suffix: Str) -> ignorable Text fa
 // Returns exactly how many codes of this length `insert` would accept. They don't clash with each
 // other, so there's room for all of them at once. The count's digits grow with the length, so limit
 // a length that comes from outside.
-pub fn CodeBook.free_count(self, length: Size) -> big.Nat { @tree.free_count(length) }
+pub fn CodeBook.free_count(self, length: Size) -> big.Nat {
+  claim result.value() == @free_words(length).size
+
+  proof free_words_agree(self, length)
+  @tree.free_count(length)
+}
 
 // Returns a free code of this length, or none if there isn't one. Storing it leaves at least as
 // many codes free, at every length, as storing any other would. It isn't reserved until it's
@@ -280,6 +287,15 @@ pub spec fn CodeBook.is_free(self, code: Str) -> Bool {
   @is_well_formed(code) and every stored, _ in @values { not clashes(stored, code) }
 }
 
+// Tries every word of this length against every stored code.
+pub spec fn CodeBook.free_words(self, length: Int) -> [List<Char>] {
+  all_words(@symbols(), length).filter(word => @has_room_for(word))
+}
+
+spec fn CodeBook.has_room_for(self, word: [Char]) -> Bool {
+  word.size > 0 and every stored, _ in @values { not words.clash(word_of(stored), word) }
+}
+
 pub spec fn CodeBook.is_true_of(self, code: Str, reason: Refusal) -> Bool {
   match reason {
     :empty => code.is_empty()
@@ -301,31 +317,17 @@ pub spec fn CodeBook.is_run(self, codes: [Text], stream: [u8]) -> Bool {
   (every code in codes { @has(code) }) and codes.flat_map(code => code.bytes) == stream
 }
 
-proof fn run_starts_with_its_first_code<Value: Owned>(
+// The list that `free_count` counts has each code of that length that `insert` would accept, once,
+// and no other code.
+pub proof fn free_words_are_the_free_codes<Value: Owned>(
   book: CodeBook<Value>,
-  codes: [Text],
-  stream: [u8],
+  length: Int,
+  code: Str,
 ) {
-  require book.is_run(codes, stream), stream.size > 0
-  claim codes.size > 0 and book.has(codes[0]) and stream.starts_with(codes[0])
-  claim book.is_run(codes[1..], stream[codes[0].size..])
+  claim book.free_words(length).count_of(word_of(code))
+    == Int(code.char_count() == length and book.is_free(code))
 
-  flat_map_join([codes[0]], codes[1..], code => code.bytes)
-}
-
-// What the tree says of a text's symbols is what the stored codes say of the text.
-proof fn tree_agrees<Value: Owned>(book: CodeBook<Value>, text: Str) {
-  claim every stored, _ in book.values {
-    text.starts_with(stored) == word_of(stored).is_prefix_of(word_of(text))
-      and stored.starts_with(text) == word_of(text).is_prefix_of(word_of(stored))
-      and (stored == text) == (word_of(stored) == word_of(text))
-  } by {
-    words.words_begin_alike(stored, text)
-    words.words_begin_alike(text, stored)
-    words.words_decide(stored, text)
-  }
-
-  claim book.tree.has_code(word_of(text)) == book.has(text)
-  claim book.tree.is_free(word_of(text))
-    == (not text.is_empty() and every stored, _ in book.values { not clashes(stored, text) })
+  tree_agrees(book, code)
+  alphabet.has_no_repeats(book.tree.alphabet)
+  words.each_word_is_listed_once(book.symbols(), length, word_of(code))
 }

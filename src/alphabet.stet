@@ -51,3 +51,7 @@ pub fn Alphabet.first_unknown(self, text: Str) -> Char? {
 pub fn Alphabet.sort_key(self, code: Str) -> List<Size> {
   code.chars.map(symbol => @ranks.get(symbol) else panic("a code has only the alphabet's symbols"))
 }
+
+pub proof fn has_no_repeats(alphabet: Alphabet) {
+  claim every symbol: Char { alphabet.symbols.count_of(symbol) <= 1 }
+}

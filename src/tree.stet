@@ -3,12 +3,12 @@
 //
 // The nodes are in one list, and nothing recurses, so a code can be of any length.
 
-part proofs/shape
+part proofs/shape, proofs/counting
 
 import big { Nat }
 import ./alphabet { Alphabet }
 import ./openings { Openings }
-import ./words { clash, word_of }
+import ./words { all_words, clash, word_of }
 
 // A node's position in the list of nodes.
 type NodeId = Size
@@ -98,6 +98,10 @@ pub spec fn Tree.is_free(self, word: [Char]) -> Bool {
   }
 }
 
+pub spec fn Tree.free_words(self, length: Int) -> [List<Char>] {
+  all_words(@alphabet.symbols, length).filter(word => @is_free(word))
+}
+
 // Following the word from the root leads to this node, and no further.
 spec fn Tree.stops_at(self, word: [Char], id: Int) -> Bool {
   @is_in_use(id)
@@ -182,6 +186,9 @@ pub fn Tree.start_of(self, text: Str) -> Start {
 }
 
 pub fn Tree.free_count(self, length: Size) -> Nat {
+  claim result.value() == @free_words(length).size
+
+  proof openings_count_the_free_words(self, length)
   @openings.count_codes(length, @alphabet.symbols.size)
 }
 

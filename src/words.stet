@@ -24,6 +24,22 @@ pub fn text_of(word: [Char]) -> Text {
 // One of the two begins the other, or they're equal.
 pub spec fn clash(a: [Char], b: [Char]) -> Bool { a.is_prefix_of(b) or b.is_prefix_of(a) }
 
+// Every word of this length that the symbols can spell.
+pub spec fn all_words(symbols: [Char], length: Int) -> [List<Char>] {
+  claim every word in result { word.size == length }
+
+  if length <= 0 {
+    return if length == 0 { [[]] } else { [] }
+  }
+
+  extended(all_words(symbols, length - 1), symbols)
+}
+
+// Each stem, followed by each symbol.
+pub spec fn extended(stems: [List<Char>], symbols: [Char]) -> [List<Char>] {
+  stems.flat_map(stem => symbols.map(symbol => stem + [symbol]))
+}
+
 pub spec fn code_points(word: [Char]) -> [Int] { word.map(symbol => Int(u32(symbol))) }
 
 pub proof fn code_points_decide(a: [Char], b: [Char]) {
@@ -71,4 +87,43 @@ pub proof fn first_chars_are_first_symbols(text: Str, count: Size) {
 
   start = text.first_chars(count)
   words_join(start, text[start.size..], text)
+}
+
+pub proof fn count_extended(stems: [List<Char>], symbols: [Char], passes: fn(List<Char>) -> Bool) {
+  claim extended(stems, symbols).count(passes)
+    == stems.sum(stem => symbols.count(symbol => passes(stem + [symbol])))
+}
+
+// A sum to which only one item adds anything.
+pub proof fn sum_of_one<T: Exact>(items: [T], only: T, term: fn(T) -> Int) {
+  require items.count_of(only) <= 1,
+    every item in items { identical(item, only) or term(item) == 0 }
+  claim items.sum(term) == if items.count_of(only) == 1 { term(only) } else { 0 }
+}
+
+pub proof fn each_word_is_listed_once(symbols: [Char], length: Int, word: [Char]) {
+  require every symbol: Char { symbols.count_of(symbol) <= 1 }
+  decreases word.size
+  claim all_words(symbols, length).count_of(word)
+    == Int(word.size == length and every symbol in word { symbols.has(symbol) })
+
+  if word.size == length and word.last() is some(last) {
+    start = word[..length - 1]
+    stems = all_words(symbols, length - 1)
+    each_word_is_listed_once(symbols, length - 1, start)
+    count_of_extended(stems, symbols, start, last)
+    prove word == start + [last]
+  }
+}
+
+proof fn count_of_extended(stems: [List<Char>], symbols: [Char], start: [Char], last: Char) {
+  require symbols.count_of(last) <= 1
+  claim extended(stems, symbols).count_of(start + [last])
+    == if symbols.has(last) { stems.count_of(start) } else { 0 }
+
+  if stems.last() is some(stem) {
+    count_of_extended(stems[..stems.size - 1], symbols, start, last)
+    prove symbols.map(symbol => stem + [symbol]).count_of(start + [last])
+      == if stem == start { symbols.count_of(last) } else { 0 }
+  }
 }
