@@ -193,7 +193,19 @@ pub fn CodeBook.free_count(self, length: Size) -> big.Nat {
 // Returns a free code of this length, or none if there isn't one. Storing it leaves at least as
 // many codes free, at every length, as storing any other would. It isn't reserved until it's
 // inserted.
-pub fn CodeBook.suggest(self, length: Size) -> Text? { @tree.suggest(length) }
+pub fn CodeBook.suggest(self, length: Size) -> Text? {
+  claim if result is some(code) { code.char_count() == length and @is_free(code) }
+  claim every rival: Text {
+    if rival.char_count() == length and @is_free(rival) {
+      result is some(code) and every other_length: Size {
+        @count_left(rival, other_length) <= @count_left(code, other_length)
+      }
+    }
+  }
+
+  proof candidates_agree(self, length)
+  @tree.suggest(length)
+}
 
 // Returns the entry whose code the input starts with, and ignores whatever follows that code. Call
 // it as each symbol arrives, to find a code the moment that it's complete.
@@ -290,6 +302,11 @@ pub spec fn CodeBook.is_free(self, code: Str) -> Bool {
 // Tries every word of this length against every stored code.
 pub spec fn CodeBook.free_words(self, length: Int) -> [List<Char>] {
   all_words(@symbols(), length).filter(word => @has_room_for(word))
+}
+
+// How many codes of this length would still be free if the code were stored.
+pub spec fn CodeBook.count_left(self, code: Str, length: Int) -> Int {
+  @free_words(length).count(word => not words.clash(word, word_of(code)))
 }
 
 spec fn CodeBook.has_room_for(self, word: [Char]) -> Bool {

@@ -38,3 +38,20 @@ proof fn free_words_agree<Value: Owned>(book: CodeBook<Value>, length: Int) {
   prove every word in candidates { book.has_room_for(word) == book.tree.is_free(word) }
   filter_same(candidates, word => book.has_room_for(word), word => book.tree.is_free(word))
 }
+
+proof fn candidates_agree<Value: Owned>(book: CodeBook<Value>, length: Int) {
+  claim every code: Text {
+    book.tree.is_candidate(word_of(code), length)
+      == (code.char_count() == length and book.is_free(code))
+  } by {
+    tree_agrees(book, code)
+  }
+
+  claim every other_length: Size {
+    every code: Text {
+      book.count_left(code, other_length) == book.tree.count_left(word_of(code), other_length)
+    }
+  } by {
+    free_words_agree(book, other_length)
+  }
+}

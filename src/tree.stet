@@ -3,7 +3,7 @@
 //
 // The nodes are in one list, and nothing recurses, so a code can be of any length.
 
-part proofs/shape, proofs/counting
+part proofs/shape, proofs/counting, proofs/suggesting
 
 import big { Nat }
 import ./alphabet { Alphabet }
@@ -98,8 +98,18 @@ pub spec fn Tree.is_free(self, word: [Char]) -> Bool {
   }
 }
 
+// The word could be suggested for this length.
+pub spec fn Tree.is_candidate(self, word: [Char], length: Int) -> Bool {
+  word.size == length and @is_free(word) and every symbol in word { @alphabet.symbols.has(symbol) }
+}
+
 pub spec fn Tree.free_words(self, length: Int) -> [List<Char>] {
   all_words(@alphabet.symbols, length).filter(word => @is_free(word))
+}
+
+// How many words of this length would still be free if the code were added.
+pub spec fn Tree.count_left(self, code: [Char], length: Int) -> Int {
+  @free_words(length).count(word => not clash(word, code))
 }
 
 // Following the word from the root leads to this node, and no further.
@@ -195,6 +205,24 @@ pub fn Tree.free_count(self, length: Size) -> Nat {
 // A new code uses up one free code of each length from its opening's to its own, and the same
 // number of longer ones wherever it goes. So the deepest opening that fits is best at every length.
 pub fn Tree.suggest(self, length: Size) -> Text? {
+  claim if result is some(code) { @is_candidate(word_of(code), length) }
+  claim every rival: List<Char> {
+    if @is_candidate(rival, length) {
+      result is some(code) and every other_length: Size {
+        @count_left(rival, other_length) <= @count_left(word_of(code), other_length)
+      }
+    }
+  }
+
+  prove every rival: List<Char> {
+    if @is_candidate(rival, length) {
+      @nodes[@stop_of(rival)].depth < length
+        and @openings.count_at(@nodes[@stop_of(rival)].depth, @stop_of(rival)) > 0
+    }
+  } by {
+    free_word_uses_an_opening(self, rival)
+  }
+
   id = try @openings.deepest_node(length)
   opening = @alphabet.symbols.first_where(symbol => not @nodes[id].children.has(symbol))
     else panic("a node in the index has an opening")
@@ -202,6 +230,27 @@ pub fn Tree.suggest(self, length: Size) -> Text? {
   var symbols = @symbols_of(id)
   symbols.push(opening)
   symbols.grow_to(length, @alphabet.symbols[0])
+
+  prove @stops_at(symbols, id)
+  prove @is_candidate(symbols, length) by {
+    free_past_an_opening(self, symbols, id)
+    nodes_are_in_the_alphabet(self, id)
+  }
+
+  prove every rival: List<Char> {
+    if @is_candidate(rival, length) {
+      every other_length: Size {
+        @count_left(rival, other_length) <= @count_left(symbols, other_length)
+      }
+    }
+  } by {
+    prove every other_length: Size {
+      @count_left(rival, other_length) <= @count_left(symbols, other_length)
+    } by {
+      deeper_leaves_more(self, symbols, id, rival, other_length)
+    }
+  }
+
   words.text_of(symbols)
 }
 

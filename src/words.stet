@@ -127,3 +127,35 @@ proof fn count_of_extended(stems: [List<Char>], symbols: [Char], start: [Char], 
       == if stem == start { symbols.count_of(last) } else { 0 }
   }
 }
+
+pub proof fn count_with_prefix(symbols: [Char], length: Int, prefix: [Char]) {
+  require every symbol: Char { symbols.count_of(symbol) <= 1 }
+  require prefix.size <= length, every symbol in prefix { symbols.has(symbol) }
+  decreases length
+  claim all_words(symbols, length).count(word => prefix.is_prefix_of(word))
+    == symbols.size.power(length - prefix.size)
+
+  if length == prefix.size {
+    each_word_is_listed_once(symbols, length, prefix)
+    prove every word in all_words(symbols, length) { prefix.is_prefix_of(word) == (word == prefix) }
+  } else {
+    count_with_prefix(symbols, length - 1, prefix)
+    extending_keeps_a_prefix(all_words(symbols, length - 1), symbols, prefix)
+  }
+}
+
+proof fn extending_keeps_a_prefix(stems: [List<Char>], symbols: [Char], prefix: [Char]) {
+  require every stem in stems { prefix.size <= stem.size }
+  claim extended(stems, symbols).count(word => prefix.is_prefix_of(word))
+    == symbols.size * stems.count(word => prefix.is_prefix_of(word))
+
+  if stems.last() is some(stem) {
+    extending_keeps_a_prefix(stems[..stems.size - 1], symbols, prefix)
+    prove every symbol in symbols {
+      prefix.is_prefix_of(stem + [symbol]) == prefix.is_prefix_of(stem)
+    }
+
+    prove symbols.map(symbol => stem + [symbol]).count(word => prefix.is_prefix_of(word))
+      == if prefix.is_prefix_of(stem) { symbols.size } else { 0 }
+  }
+}
