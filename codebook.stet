@@ -7,6 +7,8 @@ pub module
 
 part proofs/book
 
+must only panic explicitly
+
 import big
 import ./src/alphabet { Alphabet }
 import ./src/tree { Tree }

@@ -2,6 +2,10 @@
 
 import ./words { word_of }
 
+// Unicode has no more code points than this, and an alphabet has none of them twice.
+const max_symbols = 0x11_0000
+
+pub type SymbolCount = Int where 0 <= it <= max_symbols
 pub type AlphabetError = empty | repeated(Char)
 
 AlphabetError is Shown {
@@ -15,7 +19,7 @@ AlphabetError is Shown {
 
 // `ranks` has each symbol's position in `symbols`.
 pub type Alphabet { pub readonly symbols: List<Char>, ranks: Map<Char, Size> }
-  where symbols.size > 0
+  where 1 <= symbols.size <= max_symbols
   claim every rank, symbol in @symbols { @ranks.get(symbol) == rank }
   claim every symbol, _ in @ranks { @symbols.has(symbol) }
 
@@ -32,6 +36,7 @@ pub fn Alphabet.new(text: Str) -> Alphabet fails AlphabetError {
     ranks[symbol] = rank
   }
 
+  proof pigeonhole_in_range(symbols, symbol => Int(symbol), 0, max_symbols)
   Alphabet { symbols, ranks }
 }
 

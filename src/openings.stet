@@ -5,9 +5,10 @@
 // opening is free. So free codes can be counted without looking at the tree.
 
 import big { Nat }
+import ./alphabet { SymbolCount }
 
 // The nodes of one depth that have openings, and how many each has.
-type Level { by_node: Map<Size, Size> = Map(), total: Size = 0 }
+type Level { by_node: Map<Size, SymbolCount> = Map(), total: Size = 0 }
   claim @total == @by_node.entry_list().sum(entry => entry.value)
   claim every _, count in @by_node { count > 0 }
 
@@ -22,7 +23,7 @@ pub fn Openings.new() -> Openings {
 }
 
 // Records how many openings a node now has.
-pub fn Openings.set(edit self, depth: Size, node: Size, count: Size) {
+pub fn Openings.set(edit self, depth: Size, node: Size, count: SymbolCount) {
   claim every at: Size {
     every other: Size {
       @count_at(at, other)
@@ -32,6 +33,7 @@ pub fn Openings.set(edit self, depth: Size, node: Size, count: Size) {
 
   @levels.grow_to(depth + 1, Level {})
   edit level = @levels[depth]
+  proof total_is_small(level)
   level.total += count - (level.by_node.get(node) else 0)
   if count == 0 { level.by_node.swap_remove(node) } else { level.by_node[node] = count }
 }
@@ -60,7 +62,7 @@ pub fn Openings.deepest_node(self, length: Size) -> Size? {
 }
 
 // Returns how many codes of this length go through an opening.
-pub fn Openings.count_codes(self, length: Size, symbol_count: Size) -> Nat {
+pub fn Openings.count_codes(self, length: Size, symbol_count: SymbolCount) -> Nat {
   claim result.value() == @codes_through(length, symbol_count)
 
   base = Nat.from_u64(u64(symbol_count))
@@ -118,4 +120,10 @@ proof fn counts_multiply_below_the_tree(openings: Openings, reached: Int, length
   if reached < length {
     counts_multiply_below_the_tree(openings, reached, length - 1, base)
   }
+}
+
+proof fn total_is_small(level: Level) {
+  claim level.total <= 1 << 53
+
+  sum_bounds(level.by_node.entry_list(), entry => entry.value, 0, 1 << 21)
 }

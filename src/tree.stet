@@ -144,6 +144,7 @@ pub fn Tree.find_clash(self, text: Str) -> Text? {
   while not @nodes[id].children.is_empty() {
     invariant @is_in_use(id) and @nodes[stop].word.is_prefix_of(@nodes[id].word)
     invariant if @nodes[stop].is_code() { id == stop }
+    decreases greatest_depth(@nodes) - @nodes[id].depth
 
     prove @nodes[id].children.get(@nodes[id].children.key_at(0)) == @nodes[id].children.value_at(0)
     id = @nodes[id].children.value_at(0)
@@ -370,6 +371,7 @@ fn Tree.add_leaf(edit self, parent: NodeId, symbol: Char) -> NodeId {
         or ((old self).has_code(word) and word != (old @nodes)[parent].word))
   }
 
+  proof children_are_symbols(self, parent)
   leaf = Node {
     link: Link { parent, symbol },
     depth: @nodes[parent].depth + 1,
