@@ -178,6 +178,11 @@ pub fn CodeBook.lengthen(edit self, code: Str, suffix: Str) -> ignorable Text fa
   proof tree_agrees(old self, longer)
   proof tree.codes_are_in_the_alphabet(@tree, word_of(code))
   @tree.add(longer)
+
+  // The shorter code is the only one that the tree has lost.
+  prove every stored, _ in old @values { stored == code or not longer.starts_with(stored) }
+  prove every stored, _ in old @values { stored == code or @tree.has_code(word_of(stored)) }
+
   @values[longer] = value
   longer
 }

@@ -4,6 +4,7 @@ part of codebook
 
 // What the tree says of a text's symbols is what the stored codes say of the text.
 proof fn tree_agrees<Value: Owned>(book: CodeBook<Value>, text: Str) {
+  require text.size <= Size.max_items()
   claim every stored, _ in book.values {
     text.starts_with(stored) == word_of(stored).is_prefix_of(word_of(text))
       and stored.starts_with(text) == word_of(text).is_prefix_of(word_of(stored))

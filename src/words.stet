@@ -2,15 +2,21 @@
 //
 // A word is a text's list of symbols, which is easier to reason about than its UTF-8.
 
+// A proof's text has no limit on its size, so this can't be defined by `text.chars`, which has one.
 pub spec fn word_of(text: Str) -> [Char] {
   opaque
 
-  claim result == text.chars.remaining()
-  claim result.size == text.char_count() and result.size <= text.size
-  claim result.is_empty() == text.is_empty()
-  claim code_points(result) == utf8_chars(text)
+  decreases text.size
 
-  text.char_list()
+  claim code_points(result) == utf8_chars(text)
+  claim result.size == text.char_count() and result.size <= text.size by { utf8_chars_size(text) }
+  claim result.is_empty() == text.is_empty()
+  claim if text.size <= Size.max_items() { result == text.chars.remaining() }
+
+  if text.size == 0 { return [] }
+  proof utf8_rest(text)
+  first = Char.of(u32(utf8_point(text, 0))) else return []
+  [first] + word_of(text[utf8_width(text[0])..])
 }
 
 pub fn text_of(word: [Char]) -> Text {
@@ -40,9 +46,9 @@ pub spec fn extended(stems: [List<Char>], symbols: [Char]) -> [List<Char>] {
   stems.flat_map(stem => symbols.map(symbol => stem + [symbol]))
 }
 
-pub spec fn code_points(word: [Char]) -> [Int] { word.map(symbol => Int(u32(symbol))) }
+spec fn code_points(word: [Char]) -> [Int] { word.map(symbol => Int(u32(symbol))) }
 
-pub proof fn code_points_decide(a: [Char], b: [Char]) {
+proof fn code_points_decide(a: [Char], b: [Char]) {
   claim (code_points(a) == code_points(b)) == (a == b)
 
   if code_points(a) == code_points(b) {
@@ -66,6 +72,7 @@ pub proof fn words_join(a: Str, b: Str, whole: Str) {
 }
 
 pub proof fn words_begin_alike(start: Str, whole: Str) {
+  require whole.size <= Size.max_items()
   claim whole.starts_with(start) == word_of(start).is_prefix_of(word_of(whole))
 
   if whole.starts_with(start) {
@@ -81,7 +88,7 @@ pub proof fn words_begin_alike(start: Str, whole: Str) {
 }
 
 pub proof fn first_chars_are_first_symbols(text: Str, count: Size) {
-  require count <= word_of(text).size
+  require text.size <= Size.max_items(), count <= word_of(text).size
   claim word_of(text.first_chars(count)) == word_of(text)[..count]
   claim (text.first_chars(count).size == text.size) == (count == word_of(text).size)
 
