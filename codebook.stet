@@ -7,8 +7,6 @@ pub module
 
 part proofs/book
 
-must only panic explicitly
-
 import big
 import ./src/alphabet { Alphabet }
 import ./src/tree { Tree }
@@ -111,6 +109,8 @@ pub fn CodeBook.entries(self) -> List<Entry<Value>> {
 
 // Returns why `insert` would refuse this code, or none if the code is free.
 pub fn CodeBook.refusal(self, code: Str) -> Refusal? {
+  claim never panics
+  claim terminates
   claim (result is none) == @is_free(code)
   claim if result is some(reason) { @is_true_of(code, reason) }
 
@@ -126,6 +126,8 @@ pub fn CodeBook.refusal(self, code: Str) -> Refusal? {
 
 // Stores a value under a free code. It never replaces a value, since a code clashes with itself.
 pub fn CodeBook.insert(edit self, code: Str, take value: Value) fails Refusal {
+  claim never panics
+  claim terminates
   claim succeeds == (old self).is_free(code)
   claim if fails reason { @is_true_of(code, reason) and identical(self, old self) }
   claim if succeeds { identical(@get(code), some(old value)) }
@@ -141,6 +143,8 @@ pub fn CodeBook.insert(edit self, code: Str, take value: Value) fails Refusal {
 
 // Frees a code and returns its value, or returns none if it isn't stored.
 pub fn CodeBook.remove(edit self, code: Str) -> Value? {
+  claim never panics
+  claim terminates
   claim identical(result, (old self).get(code)) and not @has(code)
   claim every other: Text {
     other == code or identical(@get(other), (old self).get(other))
@@ -155,6 +159,8 @@ pub fn CodeBook.remove(edit self, code: Str) -> Value? {
 // Moves a code's value to `code + suffix`, and returns that longer code. This frees a family of new
 // codes: once "9" has become "90", there's room for "91" to "99".
 pub fn CodeBook.lengthen(edit self, code: Str, suffix: Str) -> ignorable Text fails LengthenError {
+  claim never panics
+  claim terminates
   claim succeeds == ((old self).has(code) and (old self).is_well_formed(suffix))
   claim if fails { identical(self, old self) }
   claim if succeeds {
@@ -191,6 +197,8 @@ pub fn CodeBook.lengthen(edit self, code: Str, suffix: Str) -> ignorable Text fa
 // other, so there's room for all of them at once. The count's digits grow with the length, so limit
 // a length that comes from outside.
 pub fn CodeBook.free_count(self, length: Size) -> big.Nat {
+  claim never panics except ["deep recursion"]  // Multiplying big numbers recurses on their halves.
+  claim terminates
   claim result.value() == @free_words(length).size
 
   proof free_words_agree(self, length)
@@ -201,6 +209,8 @@ pub fn CodeBook.free_count(self, length: Size) -> big.Nat {
 // many codes free, at every length, as storing any other would. It isn't reserved until it's
 // inserted.
 pub fn CodeBook.suggest(self, length: Size) -> Text? {
+  claim never panics
+  claim terminates
   claim if result is some(code) { code.char_count() == length and @is_free(code) }
   claim every rival: Text {
     if rival.char_count() == length and @is_free(rival) {
@@ -217,6 +227,8 @@ pub fn CodeBook.suggest(self, length: Size) -> Text? {
 // Returns the entry whose code the input starts with, and ignores whatever follows that code. Call
 // it as each symbol arrives, to find a code the moment that it's complete.
 pub fn CodeBook.recognize(self, input: Str) -> Reading<Value> {
+  claim never panics
+  claim terminates
   claim match result {
     :found(entry) => @holds(entry) and input.starts_with(entry.code)
     :unfinished => any stored, _ in @values { stored.starts_with(input) and stored != input }
@@ -242,6 +254,9 @@ pub fn CodeBook.recognize(self, input: Str) -> Reading<Value> {
 
 // Splits a stream of codes, with nothing between them, into its entries.
 pub fn CodeBook.read(self, stream: Str) -> List<Entry<Value>> fails ReadError {
+  claim never panics
+  claim terminates
+
   // Any run of stored codes, joined together, reads back as the same entries.
   claim every run: List<Text> {
     if @is_run(run, stream) {

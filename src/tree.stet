@@ -225,6 +225,7 @@ pub fn Tree.suggest(self, length: Size) -> Text? {
   }
 
   id = try @openings.deepest_node(length)
+  proof children_are_symbols(self, id)
   opening = @alphabet.symbols.first_where(symbol => not @nodes[id].children.has(symbol))
     else panic("a node in the index has an opening")
 
