@@ -114,8 +114,6 @@ pub fn CodeBook.refusal(self, code: Str) -> Refusal? {
   claim (result is none) == @is_free(code)
   claim if result is some(reason) { @is_true_of(code, reason) }
 
-  proof tree_agrees(self, code)
-
   // A stream couldn't show how many empty codes it held.
   if code.is_empty() { return :empty }
   if @tree.alphabet.first_unknown(code) is some(symbol) { return :unknown_symbol(symbol) }
@@ -135,7 +133,6 @@ pub fn CodeBook.insert(edit self, code: Str, take value: Value) fails Refusal {
     other == code or identical(@get(other), (old self).get(other))
   }
 
-  proof tree_agrees(self, code)
   if @refusal(code) is some(reason) { fail reason }
   @tree.add(code)
   @values[code] = value
@@ -367,6 +364,5 @@ pub proof fn free_words_are_the_free_codes<Value: Owned>(
     == Int(code.char_count() == length and book.is_free(code))
 
   tree_agrees(book, code)
-  alphabet.has_no_repeats(book.tree.alphabet)
   words.each_word_is_listed_once(book.symbols(), length, word_of(code))
 }

@@ -36,7 +36,6 @@ pub fn Alphabet.new(text: Str) -> Alphabet fails AlphabetError {
     ranks[symbol] = rank
   }
 
-  proof pigeonhole_in_range(symbols, symbol => Int(symbol), 0, max_symbols)
   Alphabet { symbols, ranks }
 }
 

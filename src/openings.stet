@@ -33,7 +33,6 @@ pub fn Openings.set(edit self, depth: Size, node: Size, count: SymbolCount) {
 
   @levels.grow_to(depth + 1, Level {})
   edit level = @levels[depth]
-  proof total_is_small(level)
   level.total += count - (level.by_node.get(node) else 0)
   if count == 0 { level.by_node.swap_remove(node) } else { level.by_node[node] = count }
 }
@@ -120,10 +119,4 @@ proof fn counts_multiply_below_the_tree(openings: Openings, reached: Int, length
   if reached < length {
     counts_multiply_below_the_tree(openings, reached, length - 1, base)
   }
-}
-
-proof fn total_is_small(level: Level) {
-  claim level.total <= 1 << 53
-
-  sum_bounds(level.by_node.entry_list(), entry => entry.value, 0, 1 << 21)
 }

@@ -185,8 +185,6 @@ pub fn Tree.start_of(self, text: Str) -> Start {
     } by {
       has_a_child_toward(self, root, other)
     }
-
-    words.first_chars_are_first_symbols(text, @nodes[id].depth)
   }
 
   node = @nodes[id]
@@ -233,7 +231,6 @@ pub fn Tree.suggest(self, length: Size) -> Text? {
   symbols.push(opening)
   symbols.grow_to(length, @alphabet.symbols[0])
 
-  prove @stops_at(symbols, id)
   prove @is_candidate(symbols, length) by {
     free_past_an_opening(self, symbols, id)
     nodes_are_in_the_alphabet(self, id)
@@ -277,11 +274,9 @@ pub fn Tree.add(edit self, code: Str) {
   spec stem = @nodes[id].word
   proof only_the_stop_can_begin(self, added, id)
   proof if stem.size > 0 { leads_to_a_code(self, id) }
-  prove stem.size < added.size
 
   symbols = code.char_list()
   for at in @nodes[id].depth..symbols.size {
-    invariant identical(@alphabet, old @alphabet)
     invariant @stops_at(added, id) and @nodes[id].word == added[..at]
     invariant every word: List<Char> {
       @has_code(word)
@@ -291,8 +286,6 @@ pub fn Tree.add(edit self, code: Str) {
           word == added[..at] or ((old self).has_code(word) and word != stem)
         }
     }
-
-    invariant if at > stem.size { not (old self).has_code(added[..at]) }
 
     id = @add_leaf(id, symbols[at])
   }
@@ -312,7 +305,6 @@ pub fn Tree.remove(edit self, code: Str) {
   proof only_the_stop_can_begin(self, removed, id)
 
   while @nodes[id].is_code() {
-    invariant identical(@alphabet, old @alphabet)
     invariant @is_in_use(id) and @nodes[id].word.is_prefix_of(removed)
     invariant every word: List<Char> {
       @has_code(word)

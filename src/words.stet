@@ -23,7 +23,6 @@ pub fn text_of(word: [Char]) -> Text {
   claim word_of(result) == word
 
   text = Text.from_chars(word)
-  proof code_points_decide(word_of(text), word)
   text
 }
 
@@ -48,15 +47,6 @@ pub spec fn extended(stems: [List<Char>], symbols: [Char]) -> [List<Char>] {
 
 spec fn code_points(word: [Char]) -> [Int] { word.map(symbol => Int(u32(symbol))) }
 
-proof fn code_points_decide(a: [Char], b: [Char]) {
-  claim (code_points(a) == code_points(b)) == (a == b)
-
-  if code_points(a) == code_points(b) {
-    prove a.size == b.size
-    prove every i in 0..a.size { code_points(a)[i] == code_points(b)[i] and a[i] == b[i] }
-  }
-}
-
 pub proof fn words_decide(a: Str, b: Str) {
   claim (word_of(a) == word_of(b)) == (a == b)
 
@@ -66,23 +56,14 @@ pub proof fn words_decide(a: Str, b: Str) {
 pub proof fn words_join(a: Str, b: Str, whole: Str) {
   require whole.bytes == a.bytes + b.bytes
   claim word_of(whole) == word_of(a) + word_of(b)
-
-  utf8_chars_join(a, b)
-  code_points_decide(word_of(whole), word_of(a) + word_of(b))
 }
 
 pub proof fn words_begin_alike(start: Str, whole: Str) {
   require whole.size <= Size.max_items()
   claim whole.starts_with(start) == word_of(start).is_prefix_of(word_of(whole))
 
-  if whole.starts_with(start) {
-    utf8_match(whole, start, 0)
-    words_join(start, whole[start.size..], whole)
-  }
-
   if word_of(start).is_prefix_of(word_of(whole)) {
     cut = whole.first_chars(word_of(start).size)
-    words_join(cut, whole[cut.size..], whole)
     words_decide(cut, start)
   }
 }
@@ -91,9 +72,6 @@ pub proof fn first_chars_are_first_symbols(text: Str, count: Size) {
   require text.size <= Size.max_items(), count <= word_of(text).size
   claim word_of(text.first_chars(count)) == word_of(text)[..count]
   claim (text.first_chars(count).size == text.size) == (count == word_of(text).size)
-
-  start = text.first_chars(count)
-  words_join(start, text[start.size..], text)
 }
 
 pub proof fn count_extended(stems: [List<Char>], symbols: [Char], passes: fn(List<Char>) -> Bool) {
@@ -119,7 +97,6 @@ pub proof fn each_word_is_listed_once(symbols: [Char], length: Int, word: [Char]
     stems = all_words(symbols, length - 1)
     each_word_is_listed_once(symbols, length - 1, start)
     count_of_extended(stems, symbols, start, last)
-    prove word == start + [last]
   }
 }
 
@@ -161,8 +138,5 @@ proof fn extending_keeps_a_prefix(stems: [List<Char>], symbols: [Char], prefix: 
     prove every symbol in symbols {
       prefix.is_prefix_of(stem + [symbol]) == prefix.is_prefix_of(stem)
     }
-
-    prove symbols.map(symbol => stem + [symbol]).count(word => prefix.is_prefix_of(word))
-      == if prefix.is_prefix_of(stem) { symbols.size } else { 0 }
   }
 }

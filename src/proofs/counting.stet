@@ -35,7 +35,6 @@ proof fn children_are_symbols(tree: Tree, id: Int) {
   prove every symbol: Char { keys.count_of(symbol) == Int(children.has(symbol)) }
   prove every symbol: Char { used.count_of(symbol) == Int(children.has(symbol)) }
   prove is_permutation(keys, used)
-  prove keys.size == used.size
 }
 
 // A word is free if it extends a free word by one symbol, or ends at an opening.
@@ -50,7 +49,6 @@ proof fn free_with_one_more(tree: Tree, word: [Char], symbol: Char) {
     }
 
   id = tree.stop_of(word)
-  free_past_an_opening(tree, word, id)
   if stop.depth == word.size and stop.children.get(symbol) is some(child) {
     free_past_an_opening(tree, word + [symbol], child)
   } else {
@@ -67,22 +65,17 @@ proof fn free_extensions(tree: Tree, word: [Char]) {
   stop = tree.nodes[id]
   free_past_an_opening(tree, word, id)
   if stop.depth < word.size or stop.is_code() {
-    prove tree.openings_after(word) == 0
     prove every symbol in symbols { tree.is_free(word + [symbol]) == tree.is_free(word) } by {
       free_with_one_more(tree, word, symbol)
     }
   } else {
+    // The word's free extensions are its node's openings.
     prove every symbol in symbols {
       tree.is_free(word + [symbol]) == not stop.children.has(symbol)
     } by {
       free_with_one_more(tree, word, symbol)
     }
 
-    count_same(
-      symbols,
-      symbol => tree.is_free(word + [symbol]),
-      symbol => not tree.nodes[id].children.has(symbol),
-    )
     children_are_symbols(tree, id)
   }
 }
@@ -105,7 +98,6 @@ proof fn openings_add_up(tree: Tree, depth: Size) {
   prove every id in ids {
     tree.openings.count_at(depth, id) == rows.sum(word => tree.share(word, id))
   } by {
-    prove ids.count_of(id) > 0
     nodes_are_in_the_alphabet(tree, id)
     has_a_child_toward(tree, tree.stop_of(tree.nodes[id].word), id)
     words.each_word_is_listed_once(tree.alphabet.symbols, depth, tree.nodes[id].word)

@@ -11,7 +11,6 @@ proof fn free_word_uses_an_opening(tree: Tree, word: [Char]) {
   id = tree.stop_of(word)
   free_past_an_opening(tree, word, id)
   children_are_symbols(tree, id)
-  prove tree.alphabet.symbols.has(word[tree.nodes[id].depth])
 }
 
 // How many free words of this length clash with a new code.
@@ -25,11 +24,8 @@ proof fn short_words_used_up(tree: Tree, code: [Char], stop: Int, length: Int) {
   claim tree.used_up(code, length) == Int(tree.nodes[stop].depth < length)
 
   start = code[..length]
-  free_past_an_opening(tree, code, stop)
   free_past_an_opening(tree, start, tree.ancestor(stop, min(length, tree.nodes[stop].depth)))
-  prove tree.is_free(start) == (tree.nodes[stop].depth < length)
 
-  alphabet.has_no_repeats(tree.alphabet)
   words.each_word_is_listed_once(tree.alphabet.symbols, length, start)
   prove every word in all_words(tree.alphabet.symbols, length) {
     clash(word, code) == (word == start)
@@ -42,19 +38,12 @@ proof fn long_words_used_up(tree: Tree, code: [Char], stop: Int, length: Int) {
   claim tree.used_up(code, length) == tree.alphabet.symbols.size.power(length - code.size)
 
   candidates = all_words(tree.alphabet.symbols, length)
-  free_past_an_opening(tree, code, stop)
-  prove every word in candidates {
-    if code.is_prefix_of(word) { tree.is_free(word) }
-  } by {
-    free_past_an_opening(tree, word, stop)
-  }
 
   count_same(
     candidates,
     word => tree.is_free(word) and clash(word, code),
     word => code.is_prefix_of(word),
   )
-  alphabet.has_no_repeats(tree.alphabet)
   words.count_with_prefix(tree.alphabet.symbols, length, code)
 }
 
