@@ -69,6 +69,8 @@ pub type CodeBook<Value: Owned> { tree: Tree, values: Map<Text, Value> }
       if b.starts_with(a) { a == b }
     }
   }
+  // A book keeps the alphabet that it was made with.
+  claim every pub method except [get] { @symbols() == (old self).symbols() }
   // The tree has just the codes that have values.
   claim every code, _ in @values { @tree.has_code(word_of(code)) }
   claim every word: List<Char> {
