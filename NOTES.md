@@ -12,3 +12,11 @@
 4. A suggested code is free, and no other free code of its length would leave more codes free at any length. I get one whenever there is one.
 5. Any run of stored codes, joined together, reads back as the same entries.
 6. A change touches only the entry that I named, a lengthened code keeps its value, and a refused change does nothing.
+
+## Other rules
+- The empty text is never a code, so at length 0 the free count is 0 and there's no suggestion.
+- An alphabet of one symbol is allowed, and has room for one code at a time.
+- Which of several equally good codes is suggested depends on the order of earlier changes. The same calls always give the same suggestions.
+- Suggestions of one length fill a new book in the alphabet's order. Just after a code is lengthened by one symbol, suggestions of its new length fill its family first.
+- `read` skips nothing, not even spaces. A character outside the alphabet makes the code that it's in `:unknown`.
+- Empty input is `:unfinished` to `recognize`, unless the book is empty, when all input is `:unknown`.

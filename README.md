@@ -44,3 +44,17 @@ demo/main.stet goes on to take a call one key at a time. Build it with `stet bui
 Calls that take or return one code need time in proportion to its length, and don't search the other codes. `suggest` may also look through the alphabet once. Suggesting and inserting a million six-digit codes takes about a second.
 
 There's no limit on a length. The answers of `suggest` and `free_count` grow with the length that you ask for, so limit one that comes from outside.
+
+## What's proved
+- No stored code ever begins another.
+- `insert` accepts a code exactly when it isn't empty, is in the alphabet, and clashes with no stored code. The reason for a refusal is true, and a clash names a stored code that the new one does clash with.
+- `free_count` is the number of codes of that length that `insert` would accept.
+- `suggest` returns a free code of that length whenever there is one, and no other free code of that length would leave more codes free at any length.
+- Any run of stored codes, joined together, reads back as the same codes with their own values. Whatever `read` returns joins up to the whole stream.
+- `recognize` finds a code exactly when the input starts with one, and otherwise says `:unfinished` exactly when the input begins one.
+- `insert`, `remove` and `lengthen` leave every other entry alone, and change nothing if they're refused. Any stored code can be lengthened by any symbols of the alphabet, and keeps its value.
+- All those calls end, and don't panic. That leaves out running out of memory, and the stack that `free_count` uses to multiply big numbers.
+
+The proofs are checked for books of Int. The book only moves and lends its values, and never looks inside one.
+
+Only tested: which alphabets `new` refuses, `entries`, the case and offset in a failure of `read`, which of several equally good codes is suggested, and the wording of failures. The tests also compare the book with a plain Map that tries every code. The costs are only measured, by test/large.stet.
