@@ -362,6 +362,8 @@ pub proof fn free_words_are_the_free_codes<Value: Owned>(
   length: Int,
   code: Str,
 ) {
+  require code.size <= Size.max_items()  // This is true of any text that a program can hold.
+
   claim book.free_words(length).count_of(word_of(code))
     == Int(code.char_count() == length and book.is_free(code))
 
