@@ -18,5 +18,6 @@
 - An alphabet of one symbol is allowed, and has room for one code at a time.
 - Which of several equally good codes is suggested depends on the order of earlier changes. The same calls always give the same suggestions.
 - Suggestions of one length fill a new book in the alphabet's order. Just after a code is lengthened by one symbol, suggestions of its new length fill its family first.
+- If a call could be refused for several reasons, an empty text or the first symbol from outside the alphabet is reported before a clash or a code that isn't stored.
 - `read` skips nothing, not even spaces. A character outside the alphabet makes the code that it's in `:unknown`.
 - Empty input is `:unfinished` to `recognize`, unless the book is empty, when all input is `:unknown`.

@@ -161,6 +161,7 @@ pub fn CodeBook.lengthen(edit self, code: Str, suffix: Str) -> ignorable Text fa
   claim never panics
   claim terminates
   claim succeeds == ((old self).has(code) and (old self).is_well_formed(suffix))
+  claim if fails reason { @prevents_lengthening(code, suffix, reason) }
   claim if fails { identical(self, old self) }
   claim if succeeds {
     result == code + suffix
@@ -339,6 +340,19 @@ pub spec fn CodeBook.is_true_of(self, code: Str, reason: Refusal) -> Bool {
     :empty => code.is_empty()
     :unknown_symbol(symbol) => word_of(code).has(symbol) and not @symbols().has(symbol)
     :clash(stored) => @has(stored) and clashes(stored, code)
+  }
+}
+
+pub spec fn CodeBook.prevents_lengthening(
+  self,
+  code: Str,
+  suffix: Str,
+  reason: LengthenError,
+) -> Bool {
+  match reason {
+    :not_stored => not @has(code)
+    :empty_suffix => suffix.is_empty()
+    :unknown_symbol(symbol) => word_of(suffix).has(symbol) and not @symbols().has(symbol)
   }
 }
 

@@ -34,6 +34,10 @@ test "a code has at least one symbol, and only those of the alphabet" {
   expect book.size() == 0
 }
 
+test "the first unknown symbol is reported before a clash" {
+  expect dialing_plan().refusal(each("0#", "911#*")) == :unknown_symbol('#')
+}
+
 test "a refusal is explained in words" {
   expect "{AlphabetError.empty}" == "an alphabet needs at least one symbol"
   expect "{AlphabetError.repeated('a')}" == "the alphabet has 'a' more than once"
@@ -171,4 +175,12 @@ test "a code that can't be lengthened stays as it was" {
   expect "{LengthenError.not_stored}" == "only a stored code can be lengthened"
   expect "{LengthenError.empty_suffix}" == "a code has to be lengthened by at least one symbol"
   expect "{LengthenError.unknown_symbol('#')}" == "'#' isn't in the alphabet"
+}
+
+test "a bad suffix is reported before a missing code, by its first unknown symbol" {
+  var plan = dialing_plan()
+  code = each("42", "7", "*")
+  expect plan.lengthen(code, "") fails :empty_suffix
+  expect plan.lengthen(code, each("#", "#1", "12345#", "1#*")) fails :unknown_symbol('#')
+  expect plan.entries().map(entry => entry.code) == ["0", "42", "911"]
 }
