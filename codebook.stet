@@ -270,6 +270,9 @@ pub fn CodeBook.read(self, stream: Str) -> List<Entry<Value>> fails ReadError {
     every entry in result { @holds(entry) }
   }
 
+  // A failure's offset is where the whole codes end, and its case is true of what's left.
+  claim if fails error { @stops_reading(stream, error) }
+
   var entries = List<Entry<Value>>(), at: Size = 0
   while at < stream.size {
     invariant at <= stream.size and stream.is_boundary(at)
@@ -296,6 +299,7 @@ pub fn CodeBook.read(self, stream: Str) -> List<Entry<Value>> fails ReadError {
       run_starts_with_its_first_code(self, run[entries.size..], stream.bytes[at..])
     }
 
+    proof entries_make_a_run(self, entries, stream.bytes[..at])
     match @recognize(stream[at..]) {
       :found(entry) => {
         at += entry.code.size
@@ -367,6 +371,24 @@ pub spec fn CodeBook.is_run(self, codes: [Text], stream: [u8]) -> Bool {
   claim if result { codes.is_empty() == stream.is_empty() }
 
   (every code in codes { @has(code) }) and codes.flat_map(code => code.bytes) == stream
+}
+
+// Some run of stored codes makes the stream.
+pub spec fn CodeBook.is_readable(self, stream: [u8]) -> Bool {
+  any run: List<Text> { @is_run(run, stream) }
+}
+
+pub spec fn CodeBook.stops_reading(self, stream: Str, error: ReadError) -> Bool {
+  at = match error {
+    :unfinished(offset) | :unknown(offset) => offset
+  }
+
+  at < stream.size and stream.is_boundary(at) and @is_readable(stream.bytes[..at]) and match error {
+    :unfinished(_) => any stored, _ in @values {
+      stored.starts_with(stream[at..]) and stored != stream[at..]
+    }
+    :unknown(_) => every stored, _ in @values { not clashes(stored, stream[at..]) }
+  }
 }
 
 // The list that `free_count` counts has each code of that length that `insert` would accept, once,

@@ -92,6 +92,14 @@ test "a stream that can't be read says where its bad code starts, in bytes" {
     == "the stream ends partway through the code that starts at byte 6"
 }
 
+test "a bad code is placed exactly, however many codes come before it" {
+  plan = dialing_plan()
+  good = "420911".repeat(each(0, 1, 2, 100))
+  expect plan.read(good + each("4", "9", "91")) fails :unfinished(at) and at == good.size
+  expect plan.read(good + each("8", "92", "91#", "9142", "#42")) fails :unknown(at)
+    and at == good.size
+}
+
 test "an empty book reads only an empty stream" {
   book = CodeBook<Int>.new("01")
   expect book.read("").is_empty()

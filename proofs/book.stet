@@ -32,6 +32,20 @@ proof fn run_starts_with_its_first_code<Value: Owned>(
   flat_map_join([codes[0]], codes[1..], code => code.bytes)
 }
 
+proof fn entries_make_a_run<Value: Owned>(
+  book: CodeBook<Value>,
+  entries: [Entry<Value>],
+  stream: [u8],
+) {
+  require entries.size <= Size.max_items(), every entry in entries { book.holds(entry) }
+  require entries.flat_map(entry => entry.code.bytes) == stream
+  claim book.is_readable(stream)
+
+  codes = entries.map(entry => entry.code)
+  flat_map_same(codes, code => code.bytes, entries, entry => entry.code.bytes)
+  prove book.is_run(codes, stream)
+}
+
 proof fn free_words_agree<Value: Owned>(book: CodeBook<Value>, length: Int) {
   claim book.free_words(length) == book.tree.free_words(length)
 

@@ -1,7 +1,7 @@
 // Tries a book with many codes, a very long code and a very wide alphabet, and prints how long
 // each took.
 
-import codebook { CodeBook }
+import codebook { CodeBook, ReadError }
 import random
 
 fn check(is_right: Bool, what: Str) {
@@ -25,6 +25,11 @@ fn fill(edit book: CodeBook<Int>, length: Size) -> Text {
   stream
 }
 
+fn read_error(book: CodeBook<Int>, stream: Str) -> ReadError? {
+  _ = book.read(stream) catch error { return error }
+  none
+}
+
 fn try_a_full_book() {
   var book = CodeBook<Int>.new("0123456789"), stream = ""
   timed("suggest and insert a million codes", () => { stream = fill(edit book, 6) })
@@ -35,6 +40,9 @@ fn try_a_full_book() {
     check(entries.size == 1_000_000, "every code to be read")
     for at, entry in entries { check(entry.value == at, "the same entries") }
   })
+
+  check(read_error(book, stream + "123") == :unfinished(6_000_000), "a cut code to be placed")
+  check(read_error(book, stream + "12#") == :unknown(6_000_000), "a bad code to be placed")
 
   timed("list them", () => {
     for at, entry in book.entries() { check(entry.value == at, "the entries in order") }
@@ -70,6 +78,10 @@ fn try_a_long_code() {
   check(book.suggest(code.size) == code[1..] + "0", "its neighbor to be suggested")
   check(book.free_count(code.size).count_ones() == code.size, "all but one code to be free")
   check(book.read(code + code).size == 2, "it to be read")
+  check(
+    read_error(book, code + code[1..]) == :unfinished(code.size),
+    "its last symbol to be missed",
+  )
   check(book.remove(code) == 7, "it to be removed")
 }
 

@@ -1,6 +1,6 @@
 // Compares the book with a plain Map, which answers each question by trying every possibility.
 
-import codebook { CodeBook }
+import codebook { CodeBook, ReadError }
 import random
 
 // These take one to four bytes each, and aren't in Unicode's order.
@@ -25,6 +25,18 @@ fn Model.free_codes(self, length: Int) -> List<Text> {
   texts.filter(text => @is_free(text))
 }
 
+// Takes stored codes off the front of the stream for as long as it can, and returns them.
+fn Model.leading_codes(self, stream: Str) -> List<Text> {
+  stored = @values.keys()
+  var codes = List<Text>(), rest = stream
+  while stored.first_where(code => rest.starts_with(code)) is some(code) {
+    codes.push(code)
+    rest = rest[code.size..]
+  }
+
+  codes
+}
+
 // The book and the model, which are given the same random changes.
 type Pair { book: CodeBook<Int>, model: Model, rng: random.Rng }
 
@@ -40,6 +52,12 @@ fn Pair.random_text(edit self, max_length: Int) -> Text {
 fn Pair.stored_code(edit self) -> Text? {
   codes = @model.values.keys()
   @rng.choice(codes)
+}
+
+fn Pair.random_run(edit self) -> List<Text> {
+  var run = List<Text>()
+  for _ in 0..@rng.below(8) { run.push(@stored_code() else break) }
+  run
 }
 
 fn Pair.insert(edit self, code: Str, value: Int) {
@@ -112,14 +130,38 @@ test "input is recognized just as the model would" (size: AlphabetSize, seed: In
 
 test "any run of stored codes reads back as the same entries" (size: AlphabetSize, seed: Int) {
   after_each_change(size, seed, (edit pair) => {
-    var run = List<Text>()
-    for _ in 0..pair.rng.below(8) { run.push(pair.stored_code() else break) }
-
+    run = pair.random_run()
     stream = run.join("")
     entries = pair.book.read(stream)
     expect entries.size == run.size
     for at, code in run {
       expect entries[at].code == code and entries[at].value == pair.model.values[code]
+    }
+  })
+}
+
+fn Pair.read(self, stream: Str) {
+  codes = @model.leading_codes(stream)
+  at = codes.join("").size
+  expect @book.read(stream[..at]).map(entry => "{entry.code}") == codes
+  if at == stream.size { return }
+
+  endings = @model.values.keys().filter(code => code.starts_with(stream[at..]))
+  expected: ReadError = if endings.is_empty() { :unknown(at) } else { :unfinished(at) }
+  expect @book.read(stream) fails error and error == expected
+  for code in endings {
+    expect @book.read(stream[..at] + code).size == codes.size + 1
+  }
+}
+
+test "a cut or damaged stream fails where the model stops" (size: AlphabetSize, seed: Int) {
+  after_each_change(size, seed, (edit pair) => {
+    whole = pair.random_run().join("")
+    cut = whole.first_chars(pair.rng.below(whole.char_count() + 1))
+    pair.read(cut)
+    for damage in ["#", pair.random_text(longest)] {
+      pair.read(cut + damage)
+      pair.read(cut + damage + whole[cut.size..])
     }
   })
 }
