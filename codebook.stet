@@ -5,7 +5,7 @@
 
 pub module
 
-part proofs/book
+part proofs/book, proofs/runs
 
 import big
 import ./src/alphabet { Alphabet }

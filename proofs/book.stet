@@ -20,32 +20,6 @@ proof fn tree_agrees<Value: Owned>(book: CodeBook<Value>, text: Str) {
     == (not text.is_empty() and every stored, _ in book.values { not clashes(stored, text) })
 }
 
-proof fn run_starts_with_its_first_code<Value: Owned>(
-  book: CodeBook<Value>,
-  codes: [Text],
-  stream: [u8],
-) {
-  require book.is_run(codes, stream), stream.size > 0
-  claim codes.size > 0 and book.has(codes[0]) and stream.starts_with(codes[0])
-  claim book.is_run(codes[1..], stream[codes[0].size..])
-
-  flat_map_join([codes[0]], codes[1..], code => code.bytes)
-}
-
-proof fn entries_make_a_run<Value: Owned>(
-  book: CodeBook<Value>,
-  entries: [Entry<Value>],
-  stream: [u8],
-) {
-  require entries.size <= Size.max_items(), every entry in entries { book.holds(entry) }
-  require entries.flat_map(entry => entry.code.bytes) == stream
-  claim book.is_readable(stream)
-
-  codes = entries.map(entry => entry.code)
-  flat_map_same(codes, code => code.bytes, entries, entry => entry.code.bytes)
-  prove book.is_run(codes, stream)
-}
-
 proof fn free_words_agree<Value: Owned>(book: CodeBook<Value>, length: Int) {
   claim book.free_words(length) == book.tree.free_words(length)
 
