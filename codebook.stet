@@ -5,7 +5,7 @@
 
 pub module
 
-part proofs/book, proofs/runs
+part proofs/book, proofs/order, proofs/runs
 
 import big
 import ./src/alphabet { Alphabet }
@@ -100,12 +100,27 @@ pub fn CodeBook.get(self, code: Str) -> edit Value? { @values.get(code) }
 
 // Returns all the entries, sorted by their codes in the alphabet's order.
 pub fn CodeBook.entries(self) -> List<Entry<Value>> {
+  claim never panics
+  claim terminates
+  claim result.size == @size() and every entry in result { @holds(entry) }
+  claim every code, _ in @values {
+    any entry in result { entry.code == code }
+  }
+
+  claim every j in 0..result.size {
+    every i in 0..j { @comes_before(result[i].code, result[j].code) }
+  }
+
   var keyed = List<(List<Size>, Entry<Value>)>()
   for code, value in @values {
+    proof tree.codes_are_in_the_alphabet(@tree, word_of(code))
     keyed.push((@tree.alphabet.sort_key(code), Entry { code, value }))
   }
 
+  prove keyed.all_distinct(((_, entry)) => entry.code)
+  proof keys_can_be_sorted(keyed)
   keyed.sort_with((a, b) => a.0 < b.0)
+  proof sorted_keys_order_their_codes(self, keyed)
   keyed.map(((_, entry)) => entry)
 }
 
@@ -357,6 +372,17 @@ pub spec fn CodeBook.prevents_lengthening(
     :not_stored => not @has(code)
     :empty_suffix => suffix.is_empty()
     :unknown_symbol(symbol) => word_of(suffix).has(symbol) and not @symbols().has(symbol)
+  }
+}
+
+// Where the two codes first differ, the symbol of `a` is earlier in the alphabet.
+pub spec fn CodeBook.comes_before(self, a: Str, b: Str) -> Bool {
+  (first, second) = (word_of(a), word_of(b))
+  any at in 0..min(first.size, second.size) {
+    first[..at] == second[..at]
+      and @symbols().find(first[at]) is some(i)
+      and @symbols().find(second[at]) is some(j)
+      and i < j
   }
 }
 

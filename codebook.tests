@@ -65,6 +65,13 @@ test "entries are listed in the alphabet's order" {
   expect book.entries().map(entry => "{entry.code}={entry.value}") == ["s=2", "as=3", "aa=1", "d=0"]
 }
 
+test "entries are in order however late their codes differ" {
+  var book = CodeBook<Int>.new("sad")
+  stem = "a".repeat(each(1, 2, 3, 8, 300))
+  for number, ending in ["d", "aa", "s", "as"] { book.insert(stem + ending, number) }
+  expect book.entries().map(entry => entry.value) == [2, 3, 1, 0]
+}
+
 test "a code is recognized the moment that its last symbol arrives" {
   plan = dialing_plan()
   expect plan.recognize(each("", "9", "91")) is :unfinished

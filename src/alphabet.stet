@@ -53,7 +53,16 @@ pub fn Alphabet.first_unknown(self, text: Str) -> Char? {
 
 // Returns a key that sorts codes in the alphabet's order.
 pub fn Alphabet.sort_key(self, code: Str) -> List<Size> {
+  proved require every symbol in word_of(code) { @symbols.has(symbol) }
+  claim never panics
+  claim @spells(result, word_of(code))
+
   code.chars.map(symbol => @ranks.get(symbol) else panic("a code has only the alphabet's symbols"))
+}
+
+// The key has the position in the alphabet of each of the word's symbols.
+pub spec fn Alphabet.spells(self, key: [Size], word: [Char]) -> Bool {
+  key.size == word.size and every at, rank in key { @symbols.find(word[at]) == rank }
 }
 
 pub proof fn has_no_repeats(alphabet: Alphabet) {

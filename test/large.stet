@@ -68,6 +68,7 @@ fn try_scattered_codes() {
   }
 
   check(book.free_count(10).to_u64() == 10_000_000_000 - 200_000, "the other codes to be free")
+  check(book.entries().map(entry => entry.code).is_sorted(), "the codes in order")
 }
 
 fn try_a_long_code() {
@@ -89,6 +90,10 @@ fn try_a_wide_alphabet() {
   symbols = List.filled_by(20_000, n => Char.of(u32(0x4e00 + n)) else panic("these are all Han"))
   var book = CodeBook<Int>.new(Text.from_chars(symbols))
   check(fill(edit book, 1) == Text.from_chars(symbols), "each symbol to be suggested in turn")
+
+  var backward = CodeBook<Int>.new(Text.from_chars(symbols))
+  for rank, symbol in reverse symbols { backward.insert("{symbol}", rank) }
+  for rank, entry in backward.entries() { check(entry.value == rank, "the symbols in order") }
 }
 
 fn main() {

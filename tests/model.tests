@@ -25,6 +25,13 @@ fn Model.free_codes(self, length: Int) -> List<Text> {
   texts.filter(text => @is_free(text))
 }
 
+// Lists the stored codes that begin with the stem, by trying each next symbol in turn.
+fn Model.codes_in_order(self, stem: Str) -> List<Text> {
+  if @values.has(stem) { return [stem] }
+  if @clashes(stem).is_empty() { return [] }
+  @symbols.flat_map(symbol => @codes_in_order("{stem}{symbol}"))
+}
+
 // Takes stored codes off the front of the stream for as long as it can, and returns them.
 fn Model.leading_codes(self, stream: Str) -> List<Text> {
   stored = @values.keys()
@@ -113,6 +120,12 @@ test "the book holds what the model does" (size: AlphabetSize, seed: Int) {
       expect entries.any(entry => entry.code == code and entry.value == value)
       expect entries.count(entry => entry.code.starts_with(code)) == 1
     }
+  })
+}
+
+test "entries come in the model's order" (size: AlphabetSize, seed: Int) {
+  after_each_change(size, seed, (edit pair) => {
+    expect pair.book.entries().map(entry => "{entry.code}") == pair.model.codes_in_order("")
   })
 }
 

@@ -1,0 +1,51 @@
+// Why sorting codes by their keys puts them in the alphabet's order.
+
+part of codebook
+
+spec fn first_difference(a: [Char], b: [Char]) -> Int {
+  opaque
+
+  require not words.clash(a, b)
+  decreases a.size
+  claim 0 <= result < min(a.size, b.size) and a[..result] == b[..result] and a[result] != b[result]
+
+  if a[0] != b[0] { 0 } else { 1 + first_difference(a[1..], b[1..]) }
+}
+
+proof fn keys_order_their_codes<Value: Owned>(
+  book: CodeBook<Value>,
+  a: Str,
+  a_key: List<Size>,
+  b: Str,
+  b_key: List<Size>,
+) {
+  require book.has(a), book.has(b), a != b
+  require book.tree.alphabet.spells(a_key, word_of(a)), book.tree.alphabet.spells(b_key, word_of(b))
+  require not (b_key < a_key)
+  claim book.comes_before(a, b)
+
+  tree_agrees(book, a)
+  at = first_difference(word_of(a), word_of(b))
+  prove a_key[..at] == b_key[..at] and a_key[at] != b_key[at]
+  prove a_key[at] < b_key[at]
+}
+
+proof fn keys_can_be_sorted<Value: Owned>(keyed: [(List<Size>, Entry<Value>)]) {
+  claim is_strict_weak_order(keyed, (a, b) => a.0 < b.0)
+}
+
+proof fn sorted_keys_order_their_codes<Value: Owned>(
+  book: CodeBook<Value>,
+  keyed: [(List<Size>, Entry<Value>)],
+) {
+  require every (key, entry) in keyed {
+    book.holds(entry) and book.tree.alphabet.spells(key, word_of(entry.code))
+  }
+
+  require keyed.all_distinct(((_, entry)) => entry.code), keyed.sorted((a, b) => a.0 < b.0)
+  claim every j in 0..keyed.size {
+    every i in 0..j { book.comes_before(keyed[i].1.code, keyed[j].1.code) }
+  } by {
+    keys_order_their_codes(book, keyed[i].1.code, keyed[i].0, keyed[j].1.code, keyed[j].0)
+  }
+}
