@@ -81,6 +81,10 @@ pub type CodeBook<Value: Owned> { tree: Tree, values: Map<Text, Value> }
 
 // Returns an empty book whose codes are made of these symbols, such as "0123456789".
 pub fn CodeBook.new(symbols: Str) -> CodeBook<Value> fails AlphabetError {
+  claim never panics
+  claim terminates
+  claim succeeds == alphabet.can_be_used(word_of(symbols))
+  claim if fails reason { alphabet.is_true_of(word_of(symbols), reason) }
   claim if succeeds { result.size() == 0 and result.symbols() == word_of(symbols) }
 
   CodeBook { tree: Tree.new(Alphabet.new(symbols)), values: Map() }

@@ -6,6 +6,12 @@ fn dialing_plan() -> CodeBook<Text> {
   plan
 }
 
+test "an alphabet is judged by its code points" {
+  expect CodeBook<Int>.new("") fails :empty
+  expect CodeBook<Int>.new("a\u{301}e\u{301}") fails :repeated('\u{301}')
+  expect CodeBook<Int>.new("e\u{301}éE \u{0}\u{10ffff}").symbols().size == 7
+}
+
 test "a value is found only under its whole code" {
   plan = dialing_plan()
   expect plan.size() == 3 and plan.has("911") and plan.get("911") == "emergency"

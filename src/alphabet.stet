@@ -25,6 +25,9 @@ pub type Alphabet { pub readonly symbols: List<Char>, ranks: Map<Char, Size> }
 
 // A repeat is refused because it's probably a typo for a symbol that would then be missing.
 pub fn Alphabet.new(text: Str) -> Alphabet fails AlphabetError {
+  claim never panics
+  claim succeeds == can_be_used(word_of(text))
+  claim if fails reason { is_true_of(word_of(text), reason) }
   claim if succeeds { result.symbols == word_of(text) }
 
   symbols = text.char_list()
@@ -32,10 +35,13 @@ pub fn Alphabet.new(text: Str) -> Alphabet fails AlphabetError {
 
   var ranks = Map<Char, Size>()
   for rank, symbol in symbols {
+    invariant every seen, at in ranks { at < rank and symbols[at] == seen }
+
     if ranks.has(symbol) { fail :repeated(symbol) }
     ranks[symbol] = rank
   }
 
+  proof pigeonhole_in_range(symbols, symbol => Int(u32(symbol)), 0, max_symbols)
   Alphabet { symbols, ranks }
 }
 
@@ -58,6 +64,17 @@ pub fn Alphabet.sort_key(self, code: Str) -> List<Size> {
   claim @spells(result, word_of(code))
 
   code.chars.map(symbol => @ranks.get(symbol) else panic("a code has only the alphabet's symbols"))
+}
+
+pub spec fn can_be_used(symbols: [Char]) -> Bool {
+  not symbols.is_empty() and symbols.all_distinct(symbol => symbol)
+}
+
+pub spec fn is_true_of(symbols: [Char], reason: AlphabetError) -> Bool {
+  match reason {
+    :empty => symbols.is_empty()
+    :repeated(symbol) => symbols.count_of(symbol) > 1
+  }
 }
 
 // The key has the position in the alphabet of each of the word's symbols.
