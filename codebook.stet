@@ -150,6 +150,7 @@ pub fn CodeBook.insert(edit self, code: Str, take value: Value) fails Refusal {
   claim succeeds == (old self).is_free(code)
   claim if fails reason { @is_true_of(code, reason) and identical(self, old self) }
   claim if succeeds { identical(@get(code), some(old value)) }
+  claim @size() == (old self).size() + Int(succeeds)
   claim every other: Text {
     other == code or identical(@get(other), (old self).get(other))
   }
@@ -164,12 +165,15 @@ pub fn CodeBook.remove(edit self, code: Str) -> Value? {
   claim never panics
   claim terminates
   claim identical(result, (old self).get(code)) and not @has(code)
+  claim if result is none { identical(self, old self) }
+  claim if result is not none { @is_free(code) and @size() == (old self).size() - 1 }
   claim every other: Text {
     other == code or identical(@get(other), (old self).get(other))
   }
 
   proof tree_agrees(self, code)
   value = try @values.swap_remove(code)
+  proof tree.codes_are_in_the_alphabet(@tree, word_of(code))
   @tree.remove(code)
   value
 }
@@ -182,6 +186,7 @@ pub fn CodeBook.lengthen(edit self, code: Str, suffix: Str) -> ignorable Text fa
   claim succeeds == ((old self).has(code) and (old self).is_well_formed(suffix))
   claim if fails reason { @prevents_lengthening(code, suffix, reason) }
   claim if fails { identical(self, old self) }
+  claim @size() == (old self).size()
   claim if succeeds {
     result == code + suffix
       and not (old self).has(result)
@@ -190,6 +195,17 @@ pub fn CodeBook.lengthen(edit self, code: Str, suffix: Str) -> ignorable Text fa
       and every other: Text {
         other == code or other == result or identical(@get(other), (old self).get(other))
       }
+  }
+
+  // Every other way to continue the code is now free.
+  claim if succeeds {
+    every relative: Text {
+      if relative.starts_with(code)
+          and @is_well_formed(relative)
+          and not clashes(relative, result) {
+        @is_free(relative)
+      }
+    }
   }
 
   proof tree_agrees(self, code)
