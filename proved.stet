@@ -1,6 +1,7 @@
 // Rules that compare several calls of a book, as its callers would make them. This file is only
 // here for its proofs, and can't be imported.
 
+import big
 import ./codebook { CodeBook }
 
 pub proof fn the_stream_before_a_failure_can_be_read(book: CodeBook<Int>, stream: Str) {
@@ -54,4 +55,30 @@ pub proof fn an_unknown_code_stays_unknown(
     if end < at { codebook.a_code_lies_between(book, longer, end, at) }
     prove at == end
   }
+}
+
+// `suggest` is judged by `count_left`, which only imagines storing a code. This stores the
+// suggestion in one copy of a book and a rival in another, and compares what `free_count` then
+// says.
+pub fn a_suggestion_leaves_the_most(
+  book: CodeBook<Int>,
+  rival: Str,
+  length: Size,
+) -> ProofOnly<Bool> {
+  claim if book.is_free(rival) { succeeds and result }
+
+  suggested = book.suggest(rival.char_count()) else return proof_only(false)
+  with_rival = count_after_storing(book, rival, length)
+  with_suggested = count_after_storing(book, suggested, length)
+  proof_only(with_rival.value() <= with_suggested.value())
+}
+
+fn count_after_storing(book: CodeBook<Int>, code: Str, length: Size) -> big.Nat {
+  claim succeeds == book.is_free(code)
+  claim if succeeds { result.value() == book.count_left(code, length) }
+
+  var fuller = copy book
+  fuller.insert(code, 0)
+  proof codebook.storing_uses_up_the_clashes(book, fuller, code, length)
+  fuller.free_count(length)
 }

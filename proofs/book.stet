@@ -44,3 +44,26 @@ proof fn candidates_agree<Value: Owned>(book: CodeBook<Value>, length: Int) {
     free_words_agree(book, other_length)
   }
 }
+
+internal proof fn storing_uses_up_the_clashes<Value: Owned>(
+  book: CodeBook<Value>,
+  fuller: CodeBook<Value>,
+  code: Str,
+  length: Int,
+) {
+  require fuller.symbols() == book.symbols(), fuller.has(code)
+  require every stored, _ in book.values { fuller.has(stored) }
+  require every stored, _ in fuller.values { stored == code or book.has(stored) }
+  claim fuller.free_words(length).size == book.count_left(code, length)
+
+  candidates = all_words(book.symbols(), length)
+  prove every word in candidates {
+    fuller.has_room_for(word) == (book.has_room_for(word) and not words.clash(word, word_of(code)))
+  }
+
+  count_same(
+    candidates,
+    word => fuller.has_room_for(word),
+    word => book.has_room_for(word) and not words.clash(word, word_of(code)),
+  )
+}
