@@ -47,6 +47,15 @@ fn Model.leading_codes(self, stream: Str) -> List<Text> {
 // The book and the model, which are given the same random changes.
 type Pair { book: CodeBook<Int>, model: Model, rng: random.Rng }
 
+fn Pair.new(size: AlphabetSize, seed: Int) -> Pair {
+  symbols = all_symbols.first_chars(size)
+  Pair {
+    book: CodeBook<Int>.new(symbols),
+    model: Model { symbols: symbols.char_list() },
+    rng: random.new(seed),
+  }
+}
+
 fn Pair.random_text(edit self, max_length: Int) -> Text {
   var text = ""
   for _ in 0..=@rng.below(max_length) {
@@ -89,13 +98,7 @@ fn Pair.lengthen(edit self, code: Str, suffix: Str) {
 }
 
 fn after_each_change<E>(size: AlphabetSize, seed: Int, check: fn(edit Pair) fails E) {
-  symbols = all_symbols.first_chars(size)
-  var pair = Pair {
-    book: CodeBook<Int>.new(symbols),
-    model: Model { symbols: symbols.char_list() },
-    rng: random.new(seed),
-  }
-
+  var pair = Pair.new(size, seed)
   check(edit pair)
   for step in 0..30 {
     text = pair.random_text(longest)
@@ -208,5 +211,29 @@ test "no free code leaves more room than the suggested one" (size: AlphabetSize,
     for rival in rivals {
       for at, count in counts_after(rival, free_by_length) { expect count <= best[at] }
     }
+  })
+}
+
+// Stores suggestions, which have to be these codes in this order.
+fn Pair.expect_suggestions(edit self, codes: [Text]) {
+  for code in codes {
+    expect @book.suggest(code.char_count()) == code
+    @insert(code, 0)
+  }
+}
+
+test "suggestions of one length fill a new book in the model's order" {
+  var pair = Pair.new(each(1, 2, 3, 4), 0)
+  pair.expect_suggestions(pair.model.free_codes(each(1..=longest)))
+}
+
+test "suggestions fill a lengthened code's family first" (size: AlphabetSize, seed: Int) {
+  after_each_change(size, seed, (edit pair) => {
+    code = pair.stored_code() else return
+    var trial = copy pair
+    suffix = trial.random_text(1)
+    trial.lengthen(code, suffix)
+    family = trial.model.symbols.map(symbol => "{code}{symbol}")
+    trial.expect_suggestions(family.filter(member => member != code + suffix))
   })
 }
