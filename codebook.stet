@@ -197,17 +197,6 @@ pub fn CodeBook.lengthen(edit self, code: Str, suffix: Str) -> ignorable Text fa
       }
   }
 
-  // Every other way to continue the code is now free.
-  claim if succeeds {
-    every relative: Text {
-      if relative.starts_with(code)
-          and @is_well_formed(relative)
-          and not clashes(relative, result) {
-        @is_free(relative)
-      }
-    }
-  }
-
   proof tree_agrees(self, code)
   if suffix.is_empty() { fail :empty_suffix }
   if @tree.alphabet.first_unknown(suffix) is some(symbol) { fail :unknown_symbol(symbol) }

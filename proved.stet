@@ -2,7 +2,7 @@
 // here for its proofs, and can't be imported.
 
 import big
-import ./codebook { CodeBook }
+import ./codebook { CodeBook, clashes }
 
 pub proof fn the_stream_before_a_failure_can_be_read(book: CodeBook<Int>, stream: Str) {
   claim if book.read(stream) fails :unfinished(at) | :unknown(at) {
@@ -81,4 +81,15 @@ fn count_after_storing(book: CodeBook<Int>, code: Str, length: Size) -> big.Nat 
   fuller.insert(code, 0)
   proof codebook.storing_uses_up_the_clashes(book, fuller, code, length)
   fuller.free_count(length)
+}
+
+// Once a code has been lengthened, any other way to continue it can be stored.
+pub fn lengthening_makes_room(edit book: CodeBook<Int>, code: Str, suffix: Str, relative: Str) {
+  proved require book.has(code) and book.is_well_formed(suffix) and book.is_well_formed(relative)
+  proved require relative.starts_with(code) and not clashes(relative, code + suffix)
+  claim succeeds
+
+  proof codebook.a_relative_clashes_with_no_other_code(book, code, relative)
+  book.lengthen(code, suffix)
+  book.insert(relative, 0)
 }

@@ -67,3 +67,12 @@ internal proof fn storing_uses_up_the_clashes<Value: Owned>(
     word => book.has_room_for(word) and not words.clash(word, word_of(code)),
   )
 }
+
+internal proof fn a_relative_clashes_with_no_other_code<Value: Owned>(
+  book: CodeBook<Value>,
+  code: Str,
+  relative: Str,
+) {
+  require book.has(code), relative.starts_with(code)
+  claim every stored, _ in book.values { stored == code or not clashes(stored, relative) }
+}
