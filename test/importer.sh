@@ -1,0 +1,42 @@
+#!/bin/sh
+# Releases and runs programs that import the package from a project of their own. A release proves
+# the package's `proved require` lines again, which can fail there even though it passes here.
+set -eu
+
+package=$PWD
+scratch=$(mktemp -d)
+trap 'rm -rf "$scratch"' EXIT
+
+stet new "$scratch/app" tool empty
+cd "$scratch/app"
+stet add "$package" local/codebook
+
+# Releases src/main.stet, and expects it to print these lines.
+expect_output() {
+  stet release
+  out/main > "$scratch/printed"
+  printf '%s\n' "$@" | diff - "$scratch/printed"
+}
+
+sed -n '/^```stet$/,/^```$/p' "$package/README.md" | grep -v '^```' > src/main.stet
+expect_output 'it clashes with the stored code "911"' 98 '910 Kitchen' '00 Reception' '911 Emergency'
+
+# This makes the calls that the README's example doesn't, with a value that can't be copied.
+cat > src/main.stet <<'END'
+import local/codebook { CodeBook }
+
+unique type Voucher { worth: F64 }
+
+fn main() {
+  var book = CodeBook<Voucher>.new("ba")
+  book.insert("a", Voucher { worth: 1.5 })
+  book.insert("b", Voucher { worth: 2.5 })
+  book.lengthen("b", "a")
+  if edit book.get("ba") is some(voucher) { voucher.worth += 1.0 }
+  for entry in book.entries() { Console.print("{entry.code} {entry.value.worth}") }
+  if book.recognize("bab") is :found(entry) { Console.print("found {entry.code}") }
+  if book.remove("a") is some(voucher) { Console.print("removed {voucher.worth}") }
+  Console.print("{book.has("a")} {book.size()} {book.symbols().size}")
+}
+END
+expect_output 'ba 3.5' 'a 1.5' 'found ba' 'removed 1.5' 'false 1 2'
