@@ -25,8 +25,6 @@ pub proof fn an_unfinished_stream_can_be_finished(
 
   if book.read(stream) fails :unfinished(at) and book.has(longer[at..]) {
     codebook.a_code_can_follow(book, stream.bytes[..at], longer[at..])
-    prove longer.bytes == stream.bytes[..at] + longer[at..].bytes
-    prove book.is_readable(longer)
   }
 }
 
@@ -47,13 +45,10 @@ pub proof fn an_unknown_code_stays_unknown(
       longer.size
     }
 
-    prove longer.bytes[..at] == stream.bytes[..at]
-    prove longer.bytes[at..].starts_with(stream.bytes[at..])
     if book.read(longer) returns entries { codebook.entries_make_a_run(book, entries, longer) }
-    prove book.is_readable(longer.bytes[..end])
     if at < end { codebook.a_code_lies_between(book, longer, at, end) }
     if end < at { codebook.a_code_lies_between(book, longer, end, at) }
-    prove at == end
+    prove at == end  // Neither read stops where a stored code starts.
   }
 }
 

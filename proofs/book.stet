@@ -57,9 +57,6 @@ internal proof fn storing_uses_up_the_clashes<Value: Owned>(
   claim fuller.free_words(length).size == book.count_left(code, length)
 
   candidates = all_words(book.symbols(), length)
-  prove every word in candidates {
-    fuller.has_room_for(word) == (book.has_room_for(word) and not words.clash(word, word_of(code)))
-  }
 
   count_same(
     candidates,

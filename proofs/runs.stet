@@ -68,7 +68,7 @@ proof fn runs_begin_alike<Value: Owned>(
   if start.size > 0 {
     run_starts_with_its_first_code(book, short, start)
     run_starts_with_its_first_code(book, long, whole)
-    prove short[0] == long[0]
+    prove short[0] == long[0]  // Both begin the stream, so one begins the other.
     runs_begin_alike(book, short[1..], start[short[0].size..], long[1..], whole[short[0].size..])
   }
 }
