@@ -12,6 +12,10 @@
 4. A suggested code is free, and no other free code of its length would leave more codes free at any length. I get one whenever there is one.
 5. Any run of stored codes, joined together, reads back as the same entries.
 6. A change touches only the entry that I named, a lengthened code keeps its value, and a refused change does nothing.
+7. The reason that I'm given for any refusal is true.
+8. If a stream can't be read, I'm told where its whole codes end, and I can read it up to there. It's `:unfinished` if more symbols could make it readable, and `:unknown` if none could.
+9. `entries` gives me every entry once, in the alphabet's order.
+10. Removing a code frees it, and lengthening one frees the other ways to continue it.
 
 ## Other rules
 - The empty text is never a code, so at length 0 the free count is 0 and there's no suggestion.

@@ -51,10 +51,21 @@ There's no limit on a length. The answers of `suggest` and `free_count` grow wit
 - `free_count` is the number of codes of that length that `insert` would accept.
 - `suggest` returns a free code of that length whenever there is one, and no other free code of that length would leave more codes free at any length.
 - Any run of stored codes, joined together, reads back as the same codes with their own values. Whatever `read` returns joins up to the whole stream.
+- When `read` fails, `stream[..at]` can be read, and no stored code starts at `at`. After `:unfinished`, some stored code begins with what's left, and completing any such code makes the stream readable. After `:unknown`, it fails the same way whatever is added.
 - `recognize` finds a code exactly when the input starts with one, and otherwise says `:unfinished` exactly when the input begins one.
-- `insert`, `remove` and `lengthen` leave every other entry alone, and change nothing if they're refused. Any stored code can be lengthened by any symbols of the alphabet, and keeps its value.
+- `entries` lists each stored code once, with its own value. Where any two codes first differ, the one that's listed earlier has the earlier symbol of the alphabet.
+- `insert`, `remove` and `lengthen` leave every other entry alone, keep `size` right, and change nothing if they're refused. A removed code is free again.
+- `lengthen` succeeds exactly when the code is stored and the suffix is one or more symbols of the alphabet, and the reason for a refusal is true. The code keeps its value, and any way to continue it in the alphabet is then free, unless that clashes with the longer code.
+- `new` refuses an alphabet exactly when it's empty or repeats a symbol, and its reason is true. A book starts empty, and keeps its alphabet.
 - All those calls end, and don't panic. That leaves out running out of memory, and the stack that `free_count` uses to multiply big numbers.
 
-The proofs are checked for books of Int. The book only moves and lends its values, and never looks inside one.
+The claims are in codebook.stet, and those that compare several calls are in proved.stet. They're checked for books of Int. The book only moves and lends its values, and never looks inside one. The proofs rely on what Stet's standard library and `big` claim, as about sorting and arithmetic.
 
-Only tested: which alphabets `new` refuses, `entries`, the case and offset in a failure of `read`, which of several equally good codes is suggested, and the wording of failures. The tests also compare the book with a plain Map that tries every code. The costs are only measured, by test/large.stet.
+## What's only tested
+- Which of several equally good codes is suggested.
+- Which reason a refusal gives, when several are true.
+- The wording of failures.
+- That a value can be changed through `get`.
+- That another project can import the package and be released, with the example above or with values that can't be copied (test/importer.sh).
+
+The tests also compare the book with a plain Map that tries every code. The costs are only measured, by test/large.stet, and no test fails if a call gets slower.
