@@ -1,0 +1,25 @@
+#!/bin/sh
+# Checks that no job's work grows much faster than its size. `stet eval --cost` counts the work, so
+# the result doesn't depend on the machine or on how busy it is.
+set -eu
+
+status=0
+
+# Expects a job of four times the size to take at most `factor` times the work. One that's
+# quadratic would take about 16 times.
+expect_growth() {
+  job=$1 size=$2 factor=$3
+  report=$(stet eval test/costs/workloads.stet --cost "$job(each($size, $((4 * size))))" || true)
+  echo "$report" | awk -v job="$job" -v factor="$factor" '
+    / => ok [(]all 2 cases[)]$/ { both_ended = 1 }
+    /^ *cost for / { work[++count] = $4 }
+    END {
+      if (!both_ended || count != 2) exit 1
+      printf "%s: %.1f times the work, and %s is allowed\n", job, work[2] / work[1], factor
+      exit (work[2] > factor * work[1])
+    }' || { echo "$report"; status=1; }
+}
+
+expect_growth fill_a_wide_book 1000 6
+
+exit $status
