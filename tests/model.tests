@@ -214,6 +214,21 @@ test "no free code leaves more room than the suggested one" (size: AlphabetSize,
   })
 }
 
+test "a suggestion is the first free code after its stem" (size: AlphabetSize, seed: Int) {
+  after_each_change(size, seed, (edit pair) => {
+    length = pair.rng.below(longest + 1)
+    suggested = pair.book.suggest(length) else return
+
+    // This is as much of it as begins a stored code.
+    var stem = suggested[..]
+    while not stem.is_empty() and pair.model.is_free(stem) {
+      stem = stem.first_chars(stem.char_count() - 1)
+    }
+
+    expect pair.model.free_codes(length).first_where(code => code.starts_with(stem)) == suggested
+  })
+}
+
 // Stores suggestions, which have to be these codes in this order.
 fn Pair.expect_suggestions(edit self, codes: [Text]) {
   for code in codes {

@@ -1,6 +1,7 @@
 // Jobs of a given size, whose work test/costs.sh counts.
 
 import codebook { CodeBook }
+import random
 
 // A book with no codes, and an alphabet of this many symbols.
 fn wide_book(size: Size) -> CodeBook<Int> {
@@ -15,4 +16,41 @@ fn fill(edit book: CodeBook<Int>, length: Size) {
 pub fn fill_a_wide_book(size: Size) {
   var book = wide_book(size)
   fill(edit book, 1)
+}
+
+// Frees a code in a full book, wherever it is in the alphabet, and hands it out again.
+pub fn turn_over_a_wide_book(size: Size) {
+  var book = wide_book(size), rng = random.new(1)
+  var codes = book.symbols().map(symbol => "{symbol}")
+  rng.shuffle(edit codes)
+  for code in codes { book.insert(code, 0) }
+  for code in codes {
+    _ = book.remove(code)
+    fill(edit book, 1)
+  }
+}
+
+// Makes every call that takes or returns one code, at random, under a stem whose family fills up
+// and empties again.
+pub fn mix_calls_in_a_wide_book(size: Size) {
+  var book = wide_book(size), rng = random.new(1)
+  stem = "{book.symbols()[0]}"
+  family = book.symbols().map(symbol => "{stem}{symbol}")
+  book.insert(stem, 0)
+  book.lengthen(stem, stem)
+  for removals_in_ten in [1, 9, 1] {
+    for _ in 0..size {
+      code = family[rng.below(size)]
+      _ = (book.refusal(stem), book.recognize(code), book.get(code), book.free_count(2))
+      if rng.below(10) < removals_in_ten {
+        _ = book.remove(code)
+      } else if rng.below(4) == 0 {
+        book.insert(code, 0) catch :clash(_) {}
+      } else if book.suggest(2) is some(suggested) {
+        book.insert(suggested, 0)
+        _ = book.read(suggested)
+        if rng.below(4) == 0 { _ = book.remove(book.lengthen(suggested, stem)) }
+      }
+    }
+  }
 }
