@@ -41,7 +41,7 @@ demo/main.stet goes on to take a call one key at a time. Build it with `stet bui
 | `read(stream)` | Splits a whole stream into entries, or fails with `:unfinished(at)` or `:unknown(at)`, where `at` is the byte offset of the bad code. |
 
 ## Costs
-Calls that take or return one code need time in proportion to its length, and don't search the other codes. `suggest` may also look through the alphabet once. Suggesting and inserting a million six-digit codes takes about a second.
+Calls that take or return one code need time in proportion to its length, on average, and don't search the other codes or the alphabet. Suggesting and inserting a million six-digit codes takes about a second.
 
 There's no limit on a length. The answers of `suggest` and `free_count` grow with the length that you ask for, so limit one that comes from outside.
 
@@ -68,4 +68,4 @@ The claims are in codebook.stet, and those that compare several calls are in pro
 - That a value can be changed through `get`.
 - That another project can import the package and be released, with the example above or with values that can't be copied (test/importer.sh).
 
-The tests also compare the book with a plain Map that tries every code. The costs are only measured, by test/large.stet, and no test fails if a call gets slower.
+The tests also compare the book with a plain Map that tries every code. test/costs.sh fails if the work of its jobs grows much faster than their size. Times are only measured, by test/large.stet.

@@ -57,6 +57,14 @@ pub fn Alphabet.first_unknown(self, text: Str) -> Char? {
   none
 }
 
+// Returns a symbol's position in the alphabet.
+pub fn Alphabet.rank_of(self, symbol: Char) -> Size {
+  proved require @symbols.has(symbol)
+  claim every rank, other in @symbols { (other == symbol) == (rank == result) }
+
+  @ranks[symbol]
+}
+
 // Returns a key that sorts codes in the alphabet's order.
 pub fn Alphabet.sort_key(self, code: Str) -> List<Size> {
   proved require every symbol in word_of(code) { @symbols.has(symbol) }

@@ -8,6 +8,7 @@ part proofs/shape, proofs/counting, proofs/suggesting
 import big { Nat }
 import ./alphabet { Alphabet }
 import ./openings { Openings }
+import ./rank_set { RankSet }
 import ./words { all_words, clash, word_of }
 
 // A node's position in the list of nodes.
@@ -19,10 +20,15 @@ const root: NodeId = 0
 type Link { parent: NodeId, symbol: Char }
 
 // The root has no link, and nor does a node that has been removed.
+//
+// An alphabet can be too wide to search, so a node keeps track of its first opening. `frontier` is
+// the rank of an opening, or else the alphabet's size, and `reopened` has the openings before it.
 type Node {
   link: Link? = none,
   depth: Size = 0,
   children: Map<Char, NodeId> = Map(),
+  frontier: Size = 0,
+  reopened: Box<RankSet>? = none,  // Most nodes never need one.
   word: ProofOnly<List<Char>> = proof_only([]),
 }
 
@@ -31,6 +37,61 @@ fn Node.is_code(self) -> Bool { @depth > 0 and @children.is_empty() }
 
 fn Node.opening_count(self, alphabet: Alphabet) -> Int {
   if @is_code() { 0 } else { alphabet.symbols.size - @children.size }
+}
+
+spec fn Node.tracks_openings(self, symbols: [Char]) -> Bool {
+  opaque
+
+  @frontier <= symbols.size
+    and (@frontier == symbols.size or not @children.has(symbols[@frontier]))
+    and every rank: Size {
+      (@reopened is some(ranks) and ranks.value.has(rank))
+        == (rank < @frontier and not @children.has(symbols[rank]))
+    }
+}
+
+// Returns the first symbol of the alphabet that doesn't follow the node, which has to have one.
+fn Node.first_opening(self, alphabet: Alphabet) -> Char {
+  proved require @tracks_openings(alphabet.symbols)
+  proved require any symbol in alphabet.symbols { not @children.has(symbol) }
+  claim alphabet.symbols.first_where(symbol => not @children.has(symbol)) == result
+
+  if @reopened is some(ranks) and ranks.value.least() is some(rank) {
+    return alphabet.symbols[rank]
+  }
+
+  alphabet.symbols[@frontier]
+}
+
+// The frontier never moves back, so it only passes each symbol once.
+fn Node.add_child(edit self, symbol: Char, child: NodeId, alphabet: Alphabet) {
+  proved require @tracks_openings(alphabet.symbols) and alphabet.symbols.has(symbol)
+  claim @tracks_openings(alphabet.symbols)
+  claim @children.size == old @children.size + Int(not (old @children).has(symbol))
+  claim every other: Char {
+    @children.get(other) == if other == symbol { some(child) } else { (old @children).get(other) }
+  }
+
+  @children[symbol] = child
+  if edit @reopened is some(ranks) { ranks.value.remove(alphabet.rank_of(symbol)) }
+  while alphabet.symbols.get(@frontier) is some(next) and @children.has(next) { @frontier += 1 }
+}
+
+fn Node.remove_child(edit self, symbol: Char, alphabet: Alphabet) {
+  proved require @tracks_openings(alphabet.symbols) and alphabet.symbols.has(symbol)
+  claim @tracks_openings(alphabet.symbols)
+  claim @children.size == old @children.size - Int((old @children).has(symbol))
+  claim every other: Char {
+    @children.get(other) == if other == symbol { none } else { (old @children).get(other) }
+  }
+
+  @children.swap_remove(symbol)
+  rank = alphabet.rank_of(symbol)
+  if rank < @frontier {
+    var ranks = @reopened.take() else Box.of(RankSet.new())
+    ranks.value.add(rank)
+    @reopened = ranks
+  }
 }
 
 // `spare` lists the nodes that have been removed, whose places can be used again.
@@ -71,6 +132,7 @@ pub type Tree {
   claim every j in 0..@spare.size {
     every i in 0..j { @spare[i] != @spare[j] }
   }
+  claim every node in @nodes { node.tracks_openings(@alphabet.symbols) }
   // The index of openings is never out of date.
   claim every depth: Size {
     every id: NodeId {
@@ -224,8 +286,7 @@ pub fn Tree.suggest(self, length: Size) -> Text? {
 
   id = try @openings.deepest_node(length)
   proof children_are_symbols(self, id)
-  opening = @alphabet.symbols.first_where(symbol => not @nodes[id].children.has(symbol))
-    else panic("a node in the index has an opening")
+  opening = @nodes[id].first_opening(@alphabet)
 
   var symbols = @symbols_of(id)
   symbols.push(opening)
@@ -373,7 +434,7 @@ fn Tree.add_leaf(edit self, parent: NodeId, symbol: Char) -> NodeId {
 
   id = @spare.pop() else @nodes.size
   if id == @nodes.size { @nodes.push(leaf) } else { @nodes[id] = leaf }
-  @nodes[parent].children[symbol] = id
+  @nodes[parent].add_child(symbol, id, @alphabet)
   @openings.set(@nodes[parent].depth, parent, @nodes[parent].opening_count(@alphabet))
   id
 }
@@ -396,7 +457,7 @@ fn Tree.remove_leaf(edit self, id: NodeId) -> NodeId {
   Link { parent, symbol } = @nodes[id].link else panic("the root is never removed")
   @nodes[id] = Node {}
   @spare.push(id)
-  @nodes[parent].children.swap_remove(symbol)
+  @nodes[parent].remove_child(symbol, @alphabet)
   @openings.set(@nodes[parent].depth, parent, @nodes[parent].opening_count(@alphabet))
   parent
 }
