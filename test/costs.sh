@@ -23,5 +23,6 @@ expect_growth() {
 expect_growth fill_a_wide_book 1000 6
 expect_growth turn_over_a_wide_book 1000 6
 expect_growth mix_calls_in_a_wide_book 1000 6
+expect_growth ask_after_a_long_code_is_gone 500 6
 
 exit $status

@@ -54,3 +54,12 @@ pub fn mix_calls_in_a_wide_book(size: Size) {
     }
   }
 }
+
+// Asks a full book of two short codes for room, after a long code has come and gone.
+pub fn ask_after_a_long_code_is_gone(size: Size) {
+  var book = CodeBook<Int>.new("01")
+  book.insert("1".repeat(size), 0)
+  _ = book.remove("1".repeat(size))
+  fill(edit book, 1)
+  for _ in 0..size { _ = (book.suggest(size), book.free_count(size)) }
+}
