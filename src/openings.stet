@@ -13,6 +13,8 @@ type Level { by_node: Map<Size, SymbolCount> = Map(), total: Size = 0 }
   claim every _, count in @by_node { count > 0 }
 
 pub type Openings { levels: List<Level> }
+  // The index is only as deep as its deepest opening, so a code that's gone costs no more time.
+  claim if @levels.last() is some(deepest) { not deepest.by_node.is_empty() }
 
 pub fn Openings.new() -> Openings {
   claim every depth: Size {
