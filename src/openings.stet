@@ -33,10 +33,21 @@ pub fn Openings.set(edit self, depth: Size, node: Size, count: SymbolCount) {
     }
   }
 
+  // Growing the index just to trim it again would be slow, for each full node of a long code.
+  if count == 0 and depth >= @levels.size { return }
+
   @levels.grow_to(depth + 1, Level {})
   edit level = @levels[depth]
   level.total += count - (level.by_node.get(node) else 0)
   if count == 0 { level.by_node.swap_remove(node) } else { level.by_node[node] = count }
+
+  spec untrimmed = @levels
+  while @levels.last() is some(deepest) and deepest.by_node.is_empty() {
+    invariant @levels.size <= untrimmed.size and identical(@levels, untrimmed[..@levels.size])
+    invariant every at in @levels.size..untrimmed.size { untrimmed[at].by_node.is_empty() }
+
+    _ = @levels.pop()
+  }
 }
 
 // Returns the deepest node that has an opening, of those whose depth is less than `length`. A tie

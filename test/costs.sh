@@ -24,5 +24,6 @@ expect_growth fill_a_wide_book 1000 6
 expect_growth turn_over_a_wide_book 1000 6
 expect_growth mix_calls_in_a_wide_book 1000 6
 expect_growth ask_after_a_long_code_is_gone 500 6
+expect_growth store_a_long_code_of_one_symbol 500 6
 
 exit $status

@@ -63,3 +63,10 @@ pub fn ask_after_a_long_code_is_gone(size: Size) {
   fill(edit book, 1)
   for _ in 0..size { _ = (book.suggest(size), book.free_count(size)) }
 }
+
+// With one symbol, no node on the way to the code has an opening.
+pub fn store_a_long_code_of_one_symbol(size: Size) {
+  var book = CodeBook<Int>.new("a")
+  fill(edit book, size)
+  _ = book.remove("a".repeat(size))
+}
