@@ -70,3 +70,9 @@ pub fn store_a_long_code_of_one_symbol(size: Size) {
   fill(edit book, size)
   _ = book.remove("a".repeat(size))
 }
+
+pub fn count_beside_a_long_code(size: Size) {
+  var book = CodeBook<Int>.new("0123456789")
+  book.insert("1".repeat(size), 0)
+  _ = book.free_count(size)
+}
