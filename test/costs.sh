@@ -28,5 +28,6 @@ expect_growth store_a_long_code_of_one_symbol 500 6
 
 # Multiplying big numbers of four times the size takes nine times the work.
 expect_growth count_beside_a_long_code 8000 10
+expect_growth mix_calls_on_long_codes 8000 10
 
 exit $status

@@ -76,3 +76,19 @@ pub fn count_beside_a_long_code(size: Size) {
   book.insert("1".repeat(size), 0)
   _ = book.free_count(size)
 }
+
+// Makes every call on random long codes that part ways at different depths.
+pub fn mix_calls_on_long_codes(size: Size) {
+  var book = wide_book(10), rng = random.new(1)
+  symbols = List.filled_by(size, _ => book.symbols()[rng.below(10)])
+  code = Text.from_chars(symbols)
+  book.insert(code, 0)
+  for length in [size / 3, size / 2, size, 2 * size] {
+    suggested = book.suggest(length) else panic("there's room at every depth")
+    book.insert(suggested, 0)
+    longer = book.lengthen(suggested, code)
+    _ = (book.refusal(suggested), book.recognize(suggested), book.read(longer + code))
+    _ = (book.entries(), book.free_count(length))
+    _ = book.remove(longer)
+  }
+}
