@@ -43,6 +43,8 @@ demo/main.stet goes on to take a call one key at a time. Build it with `stet bui
 ## Costs
 Calls that take or return one code need time in proportion to its length, on average, and don't search the other codes or the alphabet. Suggesting and inserting a million six-digit codes takes about a second.
 
+`free_count` takes about as long as multiplying numbers of its answer's size, and some more for each symbol of the longest stored code.
+
 There's no limit on a length. The answers of `suggest` and `free_count` grow with the length that you ask for, so limit one that comes from outside.
 
 ## What's proved
@@ -57,7 +59,7 @@ There's no limit on a length. The answers of `suggest` and `free_count` grow wit
 - `insert`, `remove` and `lengthen` leave every other entry alone, keep `size` right, and change nothing if they're refused. A removed code is free again.
 - `lengthen` succeeds exactly when the code is stored and the suffix is one or more symbols of the alphabet, and the reason for a refusal is true. The code keeps its value, and any way to continue it in the alphabet is then free, unless that clashes with the longer code.
 - `new` refuses an alphabet exactly when it's empty or repeats a symbol, and its reason is true. A book starts empty, and keeps its alphabet.
-- All those calls end, and don't panic. That leaves out running out of memory, and the stack that `free_count` uses to multiply big numbers.
+- All those calls end, and don't panic. That leaves out running out of memory, and the stack that `free_count` uses, which grows by a call or two when the length doubles.
 
 The claims are in codebook.stet, and those that compare several calls are in proved.stet. They're checked for books of Int. The book only moves and lends its values, and never looks inside one. The proofs rely on what Stet's standard library and `big` claim, as about sorting and arithmetic.
 

@@ -221,7 +221,7 @@ pub fn CodeBook.lengthen(edit self, code: Str, suffix: Str) -> ignorable Text fa
 // other, so there's room for all of them at once. The count's digits grow with the length, so limit
 // a length that comes from outside.
 pub fn CodeBook.free_count(self, length: Size) -> big.Nat {
-  claim never panics except ["deep recursion"]  // Multiplying big numbers recurses on their halves.
+  claim never panics except ["deep recursion"]  // Counting and multiplying both recurse on halves.
   claim terminates
   claim result.value() == @free_words(length).size
 

@@ -79,19 +79,28 @@ pub fn Openings.count_codes(self, length: Size, symbol_count: SymbolCount) -> Na
 
   base = Nat.from_u64(u64(symbol_count))
   reached = min(length, @levels.size)
-
-  // A code is free if it extends a free code by one symbol, or ends at an opening.
-  var count = Nat.zero()
-  for depth in 0..reached {
-    invariant count.value() == @codes_through(depth, symbol_count)
-
-    count = count.mul(base).add(Nat.from_u64(u64(@levels[depth].total)))
-  }
-
+  count = @count_between(0, reached, base)
   proof counts_multiply_below_the_tree(self, reached, length, symbol_count)
 
   // The power may be huge, and a full book doesn't need it.
   if count.is_zero() { count } else { count.mul(base.pow(length - reached)) }
+}
+
+// Returns how many codes of length `to` go through an opening whose depth is in `from..to`. It
+// works by halves, since adding one depth at a time to a big number would be quadratic.
+fn Openings.count_between(self, from: Size, to: Size, base: Nat) -> Nat {
+  require from <= to <= @levels.size
+  decreases to - from
+  claim @codes_through(to, base.value())
+    == @codes_through(from, base.value()) * big.power(base.value(), to - from) + result.value()
+
+  if from == to { return Nat.zero() }
+  if from + 1 == to { return Nat.from_u64(u64(@levels[from].total)) }
+
+  middle = (from + to) / 2
+  proof big.exponents_add(base.value(), middle - from, to - middle)
+  upper = @count_between(from, middle, base)
+  upper.mul(base.pow(to - middle)).add(@count_between(middle, to, base))
 }
 
 pub spec fn Openings.count_at(self, depth: Int, node: Size) -> Int {
@@ -118,6 +127,7 @@ pub spec fn Openings.total_at(self, depth: Int) -> Int {
   if 0 <= depth < @levels.size { @levels[depth].total } else { 0 }
 }
 
+// A code is free if it extends a free code by one symbol, or ends at an opening.
 pub spec fn Openings.codes_through(self, length: Int, symbol_count: Int) -> Int {
   if length <= 0 { return 0 }
   @codes_through(length - 1, symbol_count) * symbol_count + @total_at(length - 1)
