@@ -49,7 +49,7 @@ There's no limit on a length. The answers of `suggest` and `free_count` grow wit
 
 ## What's proved
 - No stored code ever begins another.
-- `insert` accepts a code exactly when it isn't empty, is in the alphabet, and clashes with no stored code. The reason for a refusal is true, and a clash names a stored code that the new one does clash with.
+- `insert` accepts a code exactly when it isn't empty, is in the alphabet, and clashes with no stored code. The reason for a refusal is true, and a clash names a stored code that the new one does clash with. `refusal` gives the same answer beforehand.
 - `free_count` is the number of codes of that length that `insert` would accept.
 - `suggest` returns a free code of that length whenever there is one, and no other free code of that length would leave more codes free at any length.
 - Any run of stored codes, joined together, reads back as the same codes with their own values. Whatever `read` returns joins up to the whole stream.

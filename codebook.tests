@@ -41,7 +41,10 @@ test "a code has at least one symbol, and only those of the alphabet" {
 }
 
 test "the first unknown symbol is reported before a clash" {
-  expect dialing_plan().refusal(each("0#", "911#*")) == :unknown_symbol('#')
+  var plan = dialing_plan()
+  code = each("0#", "911#*")
+  expect plan.refusal(code) == :unknown_symbol('#')
+  expect plan.insert(code, "pizza") fails :unknown_symbol('#')
 }
 
 test "a refusal is explained in words" {

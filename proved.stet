@@ -4,6 +4,15 @@
 import big
 import ./codebook { CodeBook, clashes }
 
+// A caller who checks a code first is told just what storing it would say, even if there are
+// several reasons to choose from.
+pub fn a_refusal_foretells_insert(edit book: CodeBook<Int>, code: Str) {
+  claim if fails reason { (old book).refusal(code) == reason }
+  claim if succeeds { (old book).refusal(code) is none }
+
+  book.insert(code, 0)
+}
+
 pub proof fn the_stream_before_a_failure_can_be_read(book: CodeBook<Int>, stream: Str) {
   claim if book.read(stream) fails :unfinished(at) | :unknown(at) {
     book.read(stream[..at]) succeeds
