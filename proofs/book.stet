@@ -24,7 +24,6 @@ proof fn free_words_agree<Value: Owned>(book: CodeBook<Value>, length: Int) {
   claim book.free_words(length) == book.tree.free_words(length)
 
   candidates = all_words(book.symbols(), length)
-  prove every word in candidates { book.has_room_for(word) == book.tree.is_free(word) }
   filter_same(candidates, word => book.has_room_for(word), word => book.tree.is_free(word))
 }
 

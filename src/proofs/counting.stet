@@ -73,7 +73,7 @@ proof fn free_extensions(tree: Tree, word: [Char]) {
     prove every symbol in symbols {
       tree.is_free(word + [symbol]) == not stop.children.has(symbol)
     } by {
-      free_with_one_more(tree, word, symbol)
+      free_with_one_more(tree, word, symbol)  // This is the lemma's other case.
     }
 
     children_are_symbols(tree, id)
@@ -87,7 +87,6 @@ proof fn openings_add_up(tree: Tree, depth: Size) {
 
   rows = all_words(tree.alphabet.symbols, depth)
   ids = tree.openings.nodes_at(depth)
-  alphabet.has_no_repeats(tree.alphabet)
 
   prove every word in rows {
     tree.openings_after(word) == ids.sum(id => tree.share(word, id))
