@@ -1,29 +1,31 @@
 # Notes
 
 ## Open questions
-- **What does "lengthen" add?** SPEC.md doesn't say who picks the extra symbols. Here the caller does, as in `lengthen("9", "0")`, since a dialing plan has to choose them.
-- **Does storing under a code that's already stored replace its value?** Here it's refused, and names that same code as the clash, so a value is never lost silently. A value is changed through `get`.
-- **What is a symbol?** Here it's one Unicode code point, compared exactly. A letter with a separate accent, or a flag, is two symbols. So the alphabet "❤️⭐" has three, one of which is invisible and gets suggested as a code, and "⬅️➡️" is refused for repeating that one. The alternative is for the caller to give a list of symbols, each of which may be several code points.
-- **Should a length have a limit?** SPEC.md gives none, so here there's none, and README.md tells callers to limit one that comes from outside. In a new book of digits, `suggest(1 << 56)` ends the program for lack of memory, and `free_count(1 << 56)` keeps taking time and memory. The alternative is a greatest length that's given to `new`, with a refusal beyond it.
+- **Which obstacle does a refused renumbering name, if there are several?** The ticket asks for "the earliest". Here that's the order of its list: a symbol (the old prefix's before the new one's), an empty code or prefix, a clash, a swallowed block, and then an overlap. So a stored code is named before a reserved prefix. Among obstacles of one kind, any may be named. The alternative is the first of them in the alphabet's order.
 
 ## Rules that must always hold
 1. No stored code ever begins another.
-2. A code in my alphabet is refused only if it clashes, and I'm told a stored code that it clashes with.
-3. The count of free codes at any length is exactly how many codes of that length the book would accept.
-4. A suggested code is free, and no other free code of its length would leave more codes free at any length. I get one whenever there is one.
+2. A code in my alphabet is refused only if it clashes or would swallow a reserved block. I'm told a stored code that it clashes with, or if there's none, a reserved prefix that it would swallow.
+3. The count of free codes at any length, in the book or in a block, is exactly how many of its codes of that length the book would accept.
+4. A suggested code is free and in the block that I asked for, and no other code that could have been suggested would leave more codes free at any length. I get one whenever there is one.
 5. Any run of stored codes, joined together, reads back as the same entries.
-6. A change touches only the entry that I named, a lengthened code keeps its value, and a refused change does nothing.
+6. A change touches only the entry or the block that I named, a lengthened code keeps its value, and a refused change does nothing.
 7. The reason that I'm given for any refusal is true.
 8. If a stream can't be read, I'm told where its whole codes end, and I can read it up to there. It's `:unfinished` if more symbols could make it readable, and `:unknown` if none could.
-9. `entries` gives me every entry once, in the alphabet's order.
+9. Listing the book, a block or the reserved prefixes gives me each one once, in the alphabet's order.
 10. Removing a code frees it, and lengthening one frees the other ways to continue it.
+11. No stored code ever swallows a reserved block, which it would by beginning a longer reserved prefix. No two reserved blocks overlap.
+12. No suggestion comes from a reserved block unless I asked inside it, with a prefix that begins with the reserved one.
+13. Renumbering moves every entry of the block with its value, and every reserved prefix in it, and touches no other. Or it's refused, and changes nothing.
 
 ## Other rules
 - The empty text is never a code, so at length 0 the free count is 0 and there's no suggestion.
 - An alphabet of one symbol is allowed, and has room for one code at a time.
-- Which of several equally good codes is suggested depends on the order of earlier changes. The same calls always give the same suggestions. Once a suggestion parts from the stored codes, it takes the earliest symbols of the alphabet that are free.
-- Suggestions of one length fill a new book in the alphabet's order. Just after a code is lengthened by one symbol, suggestions of its new length fill its family first.
-- If a call could be refused for several reasons, an empty text or the first symbol from outside the alphabet is reported before a clash or a code that isn't stored.
+- Which of several equally good codes is suggested depends on the order of earlier calls. The same calls always give the same suggestions. Once a suggestion parts from the stored codes and reserved prefixes, it takes the earliest symbols of the alphabet that it may.
+- Suggestions of one length fill a block in the alphabet's order, if it starts with no entries and no smaller reserved blocks. Just after a code outside the reserved blocks is lengthened by one symbol, whole-book suggestions of its new length fill its family first.
+- If a call could be refused for several reasons, an empty text or the first symbol from outside the alphabet is reported before a clash or a code that isn't stored. Reserving reports a stored code that swallows the block before an overlap.
+- A code that equals a reserved prefix doesn't swallow that block. It's the block's only entry.
+- Renumbering a block that lies inside a reserved one leaves the reservation where it is, so entries can move into and out of reserved blocks.
 - Removing codes doesn't give all of their memory back. The book keeps it for later codes.
 - `read` skips nothing, not even spaces. A character outside the alphabet makes the code that it's in `:unknown`.
-- Empty input is `:unfinished` to `recognize`, unless the book is empty, when all input is `:unknown`.
+- Empty input is `:unfinished` to `recognize`, unless the book has no entries, when all input is `:unknown`.
