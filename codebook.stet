@@ -5,7 +5,7 @@
 
 pub module
 
-part proofs/book, proofs/order, proofs/runs
+part blocks, proofs/book, proofs/order, proofs/runs
 
 import big
 import ./src/alphabet { Alphabet }

@@ -3,7 +3,7 @@
 //
 // The nodes are in one list, and nothing recurses, so a code can be of any length.
 
-part proofs/shape, proofs/counting, proofs/suggesting
+part walking, proofs/shape, proofs/counting, proofs/suggesting
 
 import big { Nat }
 import ./alphabet { Alphabet }

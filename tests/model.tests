@@ -65,6 +65,12 @@ fn Pair.random_text(edit self, max_length: Int) -> Text {
   text
 }
 
+// This may be empty, and now and then has a symbol from outside the alphabet.
+fn Pair.random_prefix(edit self) -> Text {
+  prefix = @random_text(longest).first_chars(@rng.below(longest))
+  if @rng.below(16) == 0 { prefix + "#" } else { prefix }
+}
+
 fn Pair.stored_code(edit self) -> Text? {
   codes = @model.values.keys()
   @rng.choice(codes)
@@ -129,6 +135,16 @@ test "the book holds what the model does" (size: AlphabetSize, seed: Int) {
 test "entries come in the model's order" (size: AlphabetSize, seed: Int) {
   after_each_change(size, seed, (edit pair) => {
     expect pair.book.entries().map(entry => "{entry.code}") == pair.model.codes_in_order("")
+  })
+}
+
+test "a block's entries come in the model's order" (size: AlphabetSize, seed: Int) {
+  after_each_change(size, seed, (edit pair) => {
+    prefix = pair.random_prefix()
+    entries = pair.book.entries_in(prefix)
+    expected = pair.model.codes_in_order("").filter(code => code.starts_with(prefix))
+    expect entries.map(entry => "{entry.code}") == expected
+    expect entries.all(entry => entry.value == pair.model.values[entry.code])
   })
 }
 

@@ -1,0 +1,35 @@
+// Looking into a block, which is every code that begins with a prefix, the prefix itself included.
+// The empty prefix means the whole book, and lengths include the prefix.
+
+part of codebook
+
+// Returns the block's entries, sorted by their codes in the alphabet's order.
+pub fn CodeBook.entries_in(self, prefix: Str) -> List<Entry<Value>> {
+  claim never panics
+  claim terminates
+  claim every entry in result { @holds(entry) and entry.code.starts_with(prefix) }
+  claim every code, _ in @values {
+    if code.starts_with(prefix) {
+      any entry in result { entry.code == code }
+    }
+  }
+
+  claim every j in 0..result.size {
+    every i in 0..j { @comes_before(result[i].code, result[j].code) }
+  }
+
+  var entries = List<Entry<Value>>()
+  for code in @in_order(@tree.codes_in(prefix)) {
+    at = @values.position(code) else panic("each of the tree's codes has a value")
+    entries.push(Entry { code: @values.key_at(at), value: @values.value_at(at) })
+  }
+
+  entries
+}
+
+// Sorts texts that are in the alphabet, and of which none begins another.
+fn CodeBook.in_order(self, texts: Set<Text>) -> List<Text> {
+  var keyed = texts.map(text => (@tree.alphabet.sort_key(text), copy text))
+  keyed.sort_with((a, b) => a.0 < b.0)
+  keyed.map(((_, text)) => text)
+}

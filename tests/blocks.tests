@@ -1,0 +1,30 @@
+// Examples of looking into, reserving and renumbering blocks.
+
+import codebook { CodeBook }
+
+// A book of digits, in which each code's value is its position in the list.
+fn book_of(codes: [Str]) -> CodeBook<Int> {
+  var book = CodeBook<Int>.new("0123456789")
+  for value, code in codes { book.insert(code, value) }
+  book
+}
+
+fn codes_in(book: CodeBook<Int>, prefix: Str) -> List<Text> {
+  book.entries_in(prefix).map(entry => "{entry.code}")
+}
+
+fn hotel() -> CodeBook<Int> { book_of(["0", "200", "201", "210", "911"]) }
+
+test "a block lists the entries that begin with its prefix" {
+  book = hotel()
+  expect codes_in(book, "2") == ["200", "201", "210"]
+  expect codes_in(book, "20") == ["200", "201"] and codes_in(book, "200") == ["200"]
+  expect book.entries_in("2").map(entry => entry.value) == [1, 2, 3]
+  expect codes_in(book, each("05", "2x", "3000")).is_empty()
+}
+
+test "a block's entries come in the alphabet's order" {
+  var book = CodeBook<Int>.new("sad")
+  for value, code in ["ad", "aaa", "s", "as", "aas"] { book.insert(code, value) }
+  expect codes_in(book, "a") == ["as", "aas", "aaa", "ad"]
+}
