@@ -27,6 +27,16 @@ pub fn CodeBook.entries_in(self, prefix: Str) -> List<Entry<Value>> {
   entries
 }
 
+// Returns exactly how many of the block's codes of this length `insert` would accept.
+pub fn CodeBook.free_count_in(self, prefix: Str, length: Size) -> big.Nat {
+  claim never panics except ["deep recursion"]  // Counting and multiplying both recurse on halves.
+  claim terminates
+  claim result.value() == @free_words(length).count(word => word_of(prefix).is_prefix_of(word))
+
+  if @tree.alphabet.first_unknown(prefix) is not none { return big.Nat.zero() }
+  @tree.free_count_in(prefix, length)
+}
+
 // Sorts texts that are in the alphabet, and of which none begins another.
 fn CodeBook.in_order(self, texts: Set<Text>) -> List<Text> {
   var keyed = texts.map(text => (@tree.alphabet.sort_key(text), copy text))

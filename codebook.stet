@@ -226,7 +226,7 @@ pub fn CodeBook.free_count(self, length: Size) -> big.Nat {
   claim result.value() == @free_words(length).size
 
   proof free_words_agree(self, length)
-  @tree.free_count(length)
+  @tree.free_count_in("", length)
 }
 
 // Returns a free code of this length, or none if there isn't one. Storing it leaves at least as

@@ -256,11 +256,22 @@ pub fn Tree.start_of(self, text: Str) -> Start {
   if is_all_read and not node.children.is_empty() { :unfinished } else { :unknown }
 }
 
-pub fn Tree.free_count(self, length: Size) -> Nat {
-  claim result.value() == @free_words(length).size
+// Returns how many free words of this length begin with a prefix that's in the alphabet.
+pub fn Tree.free_count_in(self, prefix: Str, length: Size) -> Nat {
+  claim result.value() == @free_words(length).count(word => word_of(prefix).is_prefix_of(word))
 
-  proof openings_count_the_free_words(self, length)
-  @openings.count_codes(length, @alphabet.symbols.size)
+  top = @follow(prefix)
+  prefix_length = prefix.char_count()
+  symbol_count = @alphabet.symbols.size
+  if @nodes[top].is_code() or length < prefix_length { return Nat.zero() }
+
+  // The prefix has left the tree through an opening, so all of its block is free.
+  if @nodes[top].depth < prefix_length {
+    return Nat.from_u64(u64(symbol_count)).pow(length - prefix_length)
+  }
+
+  if top == root { return @openings.count_codes(length, symbol_count) }
+  @openings_under(top).count_codes(length, symbol_count)
 }
 
 // A new code uses up one free code of each length from its opening's to its own, and the same

@@ -28,3 +28,17 @@ test "a block's entries come in the alphabet's order" {
   for value, code in ["ad", "aaa", "s", "as", "aas"] { book.insert(code, value) }
   expect codes_in(book, "a") == ["as", "aas", "aaa", "ad"]
 }
+
+test "a block's count is of its own free codes" {
+  book = hotel()
+  expect [1, 2, 3].map(length => "{book.free_count_in("2", length)}") == ["0", "8", "97"]
+  expect [0, 1, 2, 3].map(length => "{book.free_count_in("3", length)}") == ["0", "1", "10", "100"]
+  expect book.free_count_in(each("05", "2x", "3000"), 3).is_zero()
+}
+
+test "a block's count is exact beyond 128 bits, and a full block's needs no power" {
+  book = hotel()
+  expect book.free_count_in("2", 60).decimal() == "97" + "0".repeat(57)
+  expect book.free_count_in("3", 60).decimal() == "1" + "0".repeat(59)
+  expect book.free_count_in(each("0", "05", "2x"), 1 << 56).is_zero()
+}

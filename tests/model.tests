@@ -205,6 +205,15 @@ test "the free count is the number of free codes" (size: AlphabetSize, seed: Int
   })
 }
 
+test "a block's count is the number of its free codes" (size: AlphabetSize, seed: Int) {
+  after_each_change(size, seed, (edit pair) => {
+    prefix = pair.random_prefix()
+    length = pair.rng.below(longest + 2)
+    expected = pair.model.free_codes(length).count(code => code.starts_with(prefix))
+    expect pair.book.free_count_in(prefix, length).to_u64() == u64(expected)
+  })
+}
+
 // Returns how many codes of each length would be free, once this one was stored.
 fn counts_after(code: Str, free_by_length: [List<Text>]) -> List<Int> {
   free_by_length.map(
