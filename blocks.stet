@@ -37,9 +37,31 @@ pub fn CodeBook.free_count_in(self, prefix: Str, length: Size) -> big.Nat {
   @tree.free_count_in(prefix, length)
 }
 
+// Returns a free code of this length in the block, or none if there isn't one. Storing it leaves at
+// least as many codes free, at every length, as storing any other of the block's would.
+pub fn CodeBook.suggest_in(self, prefix: Str, length: Size) -> Text? {
+  claim never panics
+  claim terminates
+  claim if result is some(code) { @could_suggest(code, prefix, length) }
+  claim every rival: Text {
+    if @could_suggest(rival, prefix, length) {
+      result is some(code) and every other_length: Size {
+        @count_left(rival, other_length) <= @count_left(code, other_length)
+      }
+    }
+  }
+
+  if @tree.alphabet.first_unknown(prefix) is not none { return none }
+  @tree.suggest_in(prefix, length)
+}
+
 // Sorts texts that are in the alphabet, and of which none begins another.
 fn CodeBook.in_order(self, texts: Set<Text>) -> List<Text> {
   var keyed = texts.map(text => (@tree.alphabet.sort_key(text), copy text))
   keyed.sort_with((a, b) => a.0 < b.0)
   keyed.map(((_, text)) => text)
+}
+
+pub spec fn CodeBook.could_suggest(self, code: Str, prefix: Str, length: Int) -> Bool {
+  code.char_count() == length and code.starts_with(prefix) and @is_free(code)
 }

@@ -245,7 +245,7 @@ pub fn CodeBook.suggest(self, length: Size) -> Text? {
   }
 
   proof candidates_agree(self, length)
-  @tree.suggest(length)
+  @tree.suggest_in("", length)
 }
 
 // Returns the entry whose code the input starts with, and ignores whatever follows that code. Call

@@ -276,52 +276,39 @@ pub fn Tree.free_count_in(self, prefix: Str, length: Size) -> Nat {
 
 // A new code uses up one free code of each length from its opening's to its own, and the same
 // number of longer ones wherever it goes. So the deepest opening that fits is best at every length.
-pub fn Tree.suggest(self, length: Size) -> Text? {
-  claim if result is some(code) { @is_candidate(word_of(code), length) }
+pub fn Tree.suggest_in(self, prefix: Str, length: Size) -> Text? {
+  spec start = word_of(prefix)
+
+  claim if result is some(code) {
+    @is_candidate(word_of(code), length) and start.is_prefix_of(word_of(code))
+  }
+
   claim every rival: List<Char> {
-    if @is_candidate(rival, length) {
+    if @is_candidate(rival, length) and start.is_prefix_of(rival) {
       result is some(code) and every other_length: Size {
         @count_left(rival, other_length) <= @count_left(word_of(code), other_length)
       }
     }
   }
 
-  prove every rival: List<Char> {
-    if @is_candidate(rival, length) {
-      @nodes[@stop_of(rival)].depth < length
-        and @openings.count_at(@nodes[@stop_of(rival)].depth, @stop_of(rival)) > 0
+  top = @follow(prefix)
+  var symbols = prefix.char_list()
+  if @nodes[top].is_code() or length < symbols.size { return none }
+
+  // Otherwise the prefix has left the tree through an opening already.
+  if @nodes[top].depth == symbols.size {
+    deepest = if top == root {
+      @openings.deepest_node(length)
+    } else {
+      @openings_under(top).deepest_node(length)
     }
-  } by {
-    free_word_uses_an_opening(self, rival)
+
+    id = try deepest
+    symbols = @symbols_of(id)
+    symbols.push(@nodes[id].first_opening(@alphabet))
   }
 
-  id = try @openings.deepest_node(length)
-  proof children_are_symbols(self, id)
-  opening = @nodes[id].first_opening(@alphabet)
-
-  var symbols = @symbols_of(id)
-  symbols.push(opening)
   symbols.grow_to(length, @alphabet.symbols[0])
-
-  prove @is_candidate(symbols, length) by {
-    free_past_an_opening(self, symbols, id)
-    nodes_are_in_the_alphabet(self, id)
-  }
-
-  prove every rival: List<Char> {
-    if @is_candidate(rival, length) {
-      every other_length: Size {
-        @count_left(rival, other_length) <= @count_left(symbols, other_length)
-      }
-    }
-  } by {
-    prove every other_length: Size {
-      @count_left(rival, other_length) <= @count_left(symbols, other_length)
-    } by {
-      deeper_leaves_more(self, symbols, id, rival, other_length)
-    }
-  }
-
   words.text_of(symbols)
 }
 

@@ -221,21 +221,38 @@ fn counts_after(code: Str, free_by_length: [List<Text>]) -> List<Int> {
   )
 }
 
+fn Model.expect_best(self, suggestion: Text?, prefix: Str, length: Int) {
+  free_by_length = List.filled_by(longest + 1, each_length => @free_codes(each_length))
+  rivals = free_by_length[length].filter(code => code.starts_with(prefix))
+  suggested = suggestion else {
+    expect rivals.is_empty()
+    return
+  }
+
+  expect rivals.has(suggested)
+  best = counts_after(suggested, free_by_length)
+  for rival in rivals {
+    for at, count in counts_after(rival, free_by_length) { expect count <= best[at] }
+  }
+}
+
 test "no free code leaves more room than the suggested one" (size: AlphabetSize, seed: Int) {
   after_each_change(size, seed, (edit pair) => {
     length = pair.rng.below(longest + 1)
-    free_by_length = List.filled_by(longest + 1, each_length => pair.model.free_codes(each_length))
-    rivals = free_by_length[length]
-    suggested = pair.book.suggest(length) else {
-      expect rivals.is_empty()
-      return
-    }
+    pair.model.expect_best(pair.book.suggest(length), "", length)
+  })
+}
 
-    expect rivals.has(suggested)
-    best = counts_after(suggested, free_by_length)
-    for rival in rivals {
-      for at, count in counts_after(rival, free_by_length) { expect count <= best[at] }
-    }
+test "no other code in a block leaves more room than its suggestion" (
+  size: AlphabetSize,
+  seed: Int,
+) {
+  after_each_change(size, seed, (edit pair) => {
+    prefix = pair.random_prefix()
+    length = pair.rng.below(longest + 1)
+    suggested = pair.book.suggest_in(prefix, length)
+    pair.model.expect_best(suggested, prefix, length)
+    expect pair.book.suggest_in("", length) == pair.book.suggest(length)
   })
 }
 
@@ -265,6 +282,24 @@ fn Pair.expect_suggestions(edit self, codes: [Text]) {
 test "suggestions of one length fill a new book in the model's order" {
   var pair = Pair.new(each(1, 2, 3, 4), 0)
   pair.expect_suggestions(pair.model.free_codes(each(1..=longest)))
+}
+
+test "suggestions of one length fill an empty block in order" (size: AlphabetSize, seed: Int) {
+  after_each_change(size, seed, (edit pair) => {
+    prefix = pair.random_prefix()
+    length = pair.rng.below(longest + 1)
+    var trial = copy pair
+    for code, _ in pair.model.values {
+      if code.starts_with(prefix) { trial.remove(code) }
+    }
+
+    for code in trial.model.free_codes(length).filter(code => code.starts_with(prefix)) {
+      expect trial.book.suggest_in(prefix, length) == code
+      trial.book.insert(code, 0)
+    }
+
+    expect trial.book.suggest_in(prefix, length) is none
+  })
 }
 
 test "suggestions fill a lengthened code's family first" (size: AlphabetSize, seed: Int) {
