@@ -39,7 +39,10 @@ pub fn CodeBook.free_count_in(self, prefix: Str, length: Size) -> big.Nat {
 
 // Returns a free code of this length in the block, or none if there isn't one. Storing it leaves at
 // least as many codes free, at every length, as storing any other of the block's would.
-pub fn CodeBook.suggest_in(self, prefix: Str, length: Size) -> Text? {
+//
+// This changes no entry. It edits the book only to index the block when it's first asked, so that
+// later suggestions don't have to search it.
+pub fn CodeBook.suggest_in(edit self, prefix: Str, length: Size) -> Text? {
   claim never panics
   claim terminates
   claim if result is some(code) { @could_suggest(code, prefix, length) }
@@ -52,6 +55,7 @@ pub fn CodeBook.suggest_in(self, prefix: Str, length: Size) -> Text? {
   }
 
   if @tree.alphabet.first_unknown(prefix) is not none { return none }
+  @tree.index_block(prefix)
   @tree.suggest_in(prefix, length)
 }
 

@@ -3,7 +3,7 @@
 //
 // The nodes are in one list, and nothing recurses, so a code can be of any length.
 
-part walking, proofs/shape, proofs/counting, proofs/suggesting
+part indexing, walking, proofs/shape, proofs/counting, proofs/suggesting
 
 import big { Nat }
 import ./alphabet { Alphabet }
@@ -94,12 +94,13 @@ fn Node.remove_child(edit self, symbol: Char, alphabet: Alphabet) {
   }
 }
 
-// `spare` lists the nodes that have been removed, whose places can be used again.
+// `spare` lists the nodes that have been removed, whose places can be used again. `indexes` has the
+// openings at or below the root, and at or below some other nodes.
 pub type Tree {
   pub readonly alphabet: Alphabet,
   nodes: List<Node>,
   spare: List<NodeId>,
-  openings: Openings,
+  indexes: Map<NodeId, Openings>,
 }
   claim @nodes.size > 0 and @nodes[root].depth == 0
   claim every node in @nodes {
@@ -133,17 +134,22 @@ pub type Tree {
     every i in 0..j { @spare[i] != @spare[j] }
   }
   claim every node in @nodes { node.tracks_openings(@alphabet.symbols) }
-  // The index of openings is never out of date.
-  claim every depth: Size {
+  // No index of openings is ever out of date.
+  claim @indexes.has(root)
+  claim every top, openings in @indexes { @is_in_use(top) and @is_indexed_by(top, openings) }
+
+spec fn Tree.is_indexed_by(self, top: Int, openings: Openings) -> Bool {
+  every depth: Size {
     every id: NodeId {
-      @openings.count_at(depth, id)
-        == if @is_in_use(id) and @nodes[id].depth == depth {
+      openings.count_at(depth, id)
+        == if @is_under(id, top) and @nodes[id].depth == depth {
           @nodes[id].opening_count(@alphabet)
         } else {
           0
         }
     }
   }
+}
 
 spec fn Tree.is_in_use(self, id: Int) -> Bool {
   0 <= id < @nodes.size and (id == root or @nodes[id].depth > 0)
@@ -188,7 +194,7 @@ pub fn Tree.new(take alphabet: Alphabet) -> Tree {
 
   var openings = Openings.new()
   openings.set(0, root, alphabet.symbols.size)
-  Tree { alphabet, nodes: [Node {}], spare: [], openings }
+  Tree { alphabet, nodes: [Node {}], spare: [], indexes: Map.of_pairs([(root, openings)]) }
 }
 
 // Returns a code that begins the text, or that the text begins.
@@ -270,8 +276,7 @@ pub fn Tree.free_count_in(self, prefix: Str, length: Size) -> Nat {
     return Nat.from_u64(u64(symbol_count)).pow(length - prefix_length)
   }
 
-  if top == root { return @openings.count_codes(length, symbol_count) }
-  @openings_under(top).count_codes(length, symbol_count)
+  @with_openings(top, openings => openings.count_codes(length, symbol_count))
 }
 
 // A new code uses up one free code of each length from its opening's to its own, and the same
@@ -292,24 +297,24 @@ pub fn Tree.suggest_in(self, prefix: Str, length: Size) -> Text? {
   }
 
   top = @follow(prefix)
-  var symbols = prefix.char_list()
-  if @nodes[top].is_code() or length < symbols.size { return none }
+  prefix_length = prefix.char_count()
+  if @nodes[top].is_code() or length < prefix_length { return none }
 
-  // Otherwise the prefix has left the tree through an opening already.
-  if @nodes[top].depth == symbols.size {
-    deepest = if top == root {
-      @openings.deepest_node(length)
-    } else {
-      @openings_under(top).deepest_node(length)
-    }
-
-    id = try deepest
-    symbols = @symbols_of(id)
-    symbols.push(@nodes[id].first_opening(@alphabet))
+  var symbols = if @nodes[top].depth < prefix_length {
+    prefix.char_list()  // It has left the tree through an opening already.
+  } else {
+    @through_opening(try @with_openings(top, openings => openings.deepest_node(length)))
   }
 
   symbols.grow_to(length, @alphabet.symbols[0])
   words.text_of(symbols)
+}
+
+// Returns the symbols that lead to a node, and on through its first opening.
+fn Tree.through_opening(self, id: NodeId) -> List<Char> {
+  var symbols = @symbols_of(id)
+  symbols.push(@nodes[id].first_opening(@alphabet))
+  symbols
 }
 
 // Adds a code that's in the alphabet, and doesn't begin another. If a code begins it, that one is
@@ -334,6 +339,7 @@ pub fn Tree.add(edit self, code: Str) {
   proof only_the_stop_can_begin(self, added, id)
   proof if stem.size > 0 { leads_to_a_code(self, id) }
 
+  blocks = @blocks_around(id)
   symbols = code.char_list()
   for at in @nodes[id].depth..symbols.size {
     invariant @stops_at(added, id) and @nodes[id].word == added[..at]
@@ -346,7 +352,7 @@ pub fn Tree.add(edit self, code: Str) {
         }
     }
 
-    id = @add_leaf(id, symbols[at])
+    id = @add_leaf(id, symbols[at], blocks)
   }
 }
 
@@ -363,6 +369,7 @@ pub fn Tree.remove(edit self, code: Str) {
   var id = @follow(code)
   proof only_the_stop_can_begin(self, removed, id)
 
+  blocks = @blocks_around(id)
   while @nodes[id].is_code() {
     invariant @is_in_use(id) and @nodes[id].word.is_prefix_of(removed)
     invariant every word: List<Char> {
@@ -376,7 +383,7 @@ pub fn Tree.remove(edit self, code: Str) {
 
     decreases @nodes[id].depth
 
-    id = @remove_leaf(id)
+    id = @remove_leaf(id, blocks)
   }
 }
 
@@ -411,7 +418,7 @@ fn Tree.symbols_of(self, id: NodeId) -> List<Char> {
   backward.reversed()
 }
 
-fn Tree.add_leaf(edit self, parent: NodeId, symbol: Char) -> NodeId {
+fn Tree.add_leaf(edit self, parent: NodeId, symbol: Char, blocks: [NodeId]) -> NodeId {
   proved require @is_in_use(parent) and not @nodes[parent].children.has(symbol)
   proved require @alphabet.symbols.has(symbol) and @nodes[parent].depth < Size.max_items()
   claim identical(@alphabet, old @alphabet)
@@ -433,12 +440,12 @@ fn Tree.add_leaf(edit self, parent: NodeId, symbol: Char) -> NodeId {
   id = @spare.pop() else @nodes.size
   if id == @nodes.size { @nodes.push(leaf) } else { @nodes[id] = leaf }
   @nodes[parent].add_child(symbol, id, @alphabet)
-  @openings.set(@nodes[parent].depth, parent, @nodes[parent].opening_count(@alphabet))
+  reindex(edit @indexes, blocks, parent, @nodes[parent], @alphabet)
   id
 }
 
 // Returns the leaf's parent.
-fn Tree.remove_leaf(edit self, id: NodeId) -> NodeId {
+fn Tree.remove_leaf(edit self, id: NodeId, blocks: [NodeId]) -> NodeId {
   proved require id < @nodes.size and @nodes[id].is_code()
   claim identical(@alphabet, old @alphabet)
   claim @is_in_use(result) and @nodes[result].depth < (old @nodes)[id].depth
@@ -455,7 +462,8 @@ fn Tree.remove_leaf(edit self, id: NodeId) -> NodeId {
   Link { parent, symbol } = @nodes[id].link else panic("the root is never removed")
   @nodes[id] = Node {}
   @spare.push(id)
+  @indexes.swap_remove(id)
   @nodes[parent].remove_child(symbol, @alphabet)
-  @openings.set(@nodes[parent].depth, parent, @nodes[parent].opening_count(@alphabet))
+  reindex(edit @indexes, blocks, parent, @nodes[parent], @alphabet)
   parent
 }

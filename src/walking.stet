@@ -22,18 +22,6 @@ pub fn Tree.codes_in(self, prefix: Str) -> Set<Text> {
   codes
 }
 
-// Makes an index of the openings that are at or below a node.
-fn Tree.openings_under(self, top: NodeId) -> Openings {
-  proved require @is_in_use(top)
-
-  var openings = Openings.new()
-  for id in @nodes_under(top) {
-    openings.set(@nodes[id].depth, id, @nodes[id].opening_count(@alphabet))
-  }
-
-  openings
-}
-
 // Returns the node for the whole text, if it has one.
 fn Tree.node_for(self, text: Str) -> NodeId? {
   id = @follow(text)

@@ -25,6 +25,8 @@ expect_growth turn_over_a_wide_book 1000 6
 expect_growth mix_calls_in_a_wide_book 1000 6
 expect_growth ask_after_a_long_code_is_gone 500 6
 expect_growth store_a_long_code_of_one_symbol 500 6
+expect_growth hand_out_codes_in_busy_blocks 1000 6
+expect_growth fill_a_wide_block 1000 6
 
 # Multiplying big numbers of four times the size takes nine times the work.
 expect_growth count_beside_a_long_code 8000 10

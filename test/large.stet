@@ -71,6 +71,29 @@ fn try_scattered_codes() {
   check(book.entries().map(entry => entry.code).is_sorted(), "the codes in order")
 }
 
+fn hand_out(edit book: CodeBook<Int>, prefix: Str, length: Size) {
+  for _ in 0..100_000 {
+    code = book.suggest_in(prefix, length) else panic("expected room in the block")
+    check(code.starts_with(prefix), "a code of the block")
+    book.insert(code, 0)
+  }
+}
+
+fn try_blocks() {
+  var book = CodeBook<Int>.new("0123456789"), rng = random.new(1)
+  while book.size() < 1_000_000 {
+    code = "2" + rng.below(10_000_000).zero_pad(7)
+    if not book.has(code) { book.insert(code, book.size()) }
+  }
+
+  timed("hand out 100,000 codes beside a million", () => hand_out(edit book, "3", 6))
+  check(book.free_count_in("3", 9).is_zero(), "a full block")
+  timed("hand out 100,000 codes among a million", () => hand_out(edit book, "2", 8))
+  timed("hand out 100,000 shorter ones there", () => hand_out(edit book, "2", 7))
+  check(book.free_count_in("2", 8).to_u64() == 7_900_000, "the block's other codes to be free")
+  timed("list that block", () => check(book.entries_in("2").size == 1_200_000, "all its entries"))
+}
+
 fn try_a_long_code() {
   var book = CodeBook<Int>.new("01")
   code = "1".repeat(200_000)
@@ -98,6 +121,7 @@ fn try_a_wide_alphabet() {
 
 fn main() {
   try_a_full_book()
+  try_blocks()
   timed("200,000 scattered codes", try_scattered_codes)
   timed("a code of 200,000 symbols", try_a_long_code)
   timed("an alphabet of 20,000 symbols", try_a_wide_alphabet)

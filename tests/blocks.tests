@@ -44,13 +44,13 @@ test "a block's count is exact beyond 128 bits, and a full block's needs no powe
 }
 
 test "a suggestion stays in its block" {
-  book = hotel()
+  var book = hotel()
   expect book.suggest_in("21", 3) == "211" and book.suggest_in("3", 3) == "300"
   expect book.suggest_in(each("05", "2x", "3000"), 3) is none
 }
 
 test "a suggestion spares the block's short codes" {
-  book = book_of(["250", "911"])
+  var book = book_of(["250", "911"])
   expect book.suggest_in("2", 3) == "251" and book.suggest_in("2", 2) == "20"
   expect book.suggest_in("3", 1) == "3"
 }

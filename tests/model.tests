@@ -106,13 +106,17 @@ fn Pair.lengthen(edit self, code: Str, suffix: Str) {
 fn after_each_change<E>(size: AlphabetSize, seed: Int, check: fn(edit Pair) fails E) {
   var pair = Pair.new(size, seed)
   check(edit pair)
-  for step in 0..30 {
+  for step in 0..34 {
     text = pair.random_text(longest)
-    match pair.rng.below(8) {
+    match pair.rng.below(9) {
       0 => pair.remove(text)
       1 => if pair.stored_code() is some(code) { pair.remove(code) }
       2 => if pair.stored_code() is some(code) { pair.lengthen(code, text.first_chars(2)) }
       3 => if pair.book.suggest(text.char_count()) is some(code) { pair.insert(code, step) }
+      4 => {
+        prefix = pair.random_prefix()
+        if pair.book.suggest_in(prefix, text.char_count()) is some(code) { pair.insert(code, step) }
+      }
       else => pair.insert(text, step)
     }
 

@@ -20,7 +20,7 @@ spec fn Tree.stop_of(self, word: [Char]) -> NodeId {
 
 // The number of openings that this word's node has, or 0 if it has no node.
 spec fn Tree.openings_after(self, word: [Char]) -> Int {
-  @openings.count_at(word.size, @stop_of(word))
+  @indexes[root].count_at(word.size, @stop_of(word))
 }
 
 proof fn children_are_symbols(tree: Tree, id: Int) {
@@ -83,10 +83,10 @@ proof fn free_extensions(tree: Tree, word: [Char]) {
 // Each node has just one word, so adding up the openings by word or by node gives the same total.
 proof fn openings_add_up(tree: Tree, depth: Size) {
   claim all_words(tree.alphabet.symbols, depth).sum(word => tree.openings_after(word))
-    == tree.openings.total_at(depth)
+    == tree.indexes[root].total_at(depth)
 
   rows = all_words(tree.alphabet.symbols, depth)
-  ids = tree.openings.nodes_at(depth)
+  ids = tree.indexes[root].nodes_at(depth)
 
   prove every word in rows {
     tree.openings_after(word) == ids.sum(id => tree.share(word, id))
@@ -95,7 +95,7 @@ proof fn openings_add_up(tree: Tree, depth: Size) {
   }
 
   prove every id in ids {
-    tree.openings.count_at(depth, id) == rows.sum(word => tree.share(word, id))
+    tree.indexes[root].count_at(depth, id) == rows.sum(word => tree.share(word, id))
   } by {
     nodes_are_in_the_alphabet(tree, id)
     has_a_child_toward(tree, tree.stop_of(tree.nodes[id].word), id)
@@ -108,7 +108,7 @@ proof fn openings_add_up(tree: Tree, depth: Size) {
     ids,
     (word, id) => tree.share(word, id),
     word => tree.openings_after(word),
-    id => tree.openings.count_at(depth, id),
+    id => tree.indexes[root].count_at(depth, id),
   )
 }
 
@@ -120,7 +120,7 @@ spec fn Tree.share(self, word: [Char], id: NodeId) -> Int {
 proof fn openings_count_the_free_words(tree: Tree, length: Size) {
   decreases length
   claim tree.free_words(length).size
-    == tree.openings.codes_through(length, tree.alphabet.symbols.size)
+    == tree.indexes[root].codes_through(length, tree.alphabet.symbols.size)
 
   if length > 0 {
     symbols = tree.alphabet.symbols

@@ -6,7 +6,7 @@ part of tree
 proof fn free_word_uses_an_opening(tree: Tree, word: [Char]) {
   require tree.is_candidate(word, word.size)
   claim tree.nodes[tree.stop_of(word)].depth < word.size
-  claim tree.openings.count_at(tree.nodes[tree.stop_of(word)].depth, tree.stop_of(word)) > 0
+  claim tree.indexes[root].count_at(tree.nodes[tree.stop_of(word)].depth, tree.stop_of(word)) > 0
 
   id = tree.stop_of(word)
   free_past_an_opening(tree, word, id)

@@ -89,6 +89,29 @@ pub fn mix_calls_on_long_codes(size: Size) {
     longer = book.lengthen(suggested, code)
     _ = (book.refusal(suggested), book.recognize(suggested), book.read(longer + code))
     _ = (book.entries(), book.free_count(length))
+    prefix = code.first_chars(length / 2)
+    _ = (book.suggest_in(prefix, length), book.free_count_in(prefix, length))
+    _ = book.entries_in(prefix)
     _ = book.remove(longer)
   }
+}
+
+// Takes turns to hand out codes in two blocks, which already hold many longer ones.
+pub fn hand_out_codes_in_busy_blocks(size: Size) {
+  var book = CodeBook<Int>.new("0123456789"), rng = random.new(1)
+  for _ in 0..size {
+    book.insert("{2 + rng.below(3)}{rng.below(100_000_000).zero_pad(8)}", 0) catch :clash(_) {}
+  }
+
+  for turn in 0..size {
+    prefix = "{2 + turn % 2}"
+    book.insert(book.suggest_in(prefix, 6) else panic("the block has room"), 0)
+    _ = book.free_count_in(prefix, 6)
+  }
+}
+
+pub fn fill_a_wide_block(size: Size) {
+  var book = wide_book(size)
+  prefix = "{book.symbols()[1]}"
+  while book.suggest_in(prefix, 2) is some(code) { book.insert(code, 0) }
 }

@@ -1,0 +1,55 @@
+// Keeps an index of openings for the whole tree, and for each block that has been asked for codes.
+//
+// An index for every block would slow down every change, and be quadratic in a long code's length.
+
+part of tree
+
+// Gives a block an index, if it has a node. The index lasts for as long as that node does.
+pub fn Tree.index_block(edit self, prefix: Str) {
+  top = @node_for(prefix) else return
+  if not @indexes.has(top) { @indexes[top] = @openings_under(top) }
+}
+
+// Returns what `ask` says of a block's openings, which are gathered first if it has no index.
+fn Tree.with_openings<Answer: Owned>(self, top: NodeId, ask: fn(Openings) -> Answer) -> Answer {
+  if @indexes.get(top) is some(openings) { ask(openings) } else { ask(@openings_under(top)) }
+}
+
+fn Tree.openings_under(self, top: NodeId) -> Openings {
+  proved require @is_in_use(top)
+
+  var openings = Openings.new()
+  for id in @nodes_under(top) {
+    openings.set(@nodes[id].depth, id, @nodes[id].opening_count(@alphabet))
+  }
+
+  openings
+}
+
+// Returns the top nodes of the indexed blocks that a node is in, other than the root's.
+fn Tree.blocks_around(self, id: NodeId) -> List<NodeId> {
+  var blocks = List<NodeId>(), at = id
+  if @indexes.size == 1 { return blocks }
+
+  while @nodes[at].link is some(link) {
+    if @indexes.has(at) { blocks.push(at) }
+    at = link.parent
+  }
+
+  blocks
+}
+
+// Records a node's openings in the root's index, and in those of the blocks around it.
+fn reindex(
+  edit indexes: Map<NodeId, Openings>,
+  blocks: [NodeId],
+  id: NodeId,
+  node: Node,
+  alphabet: Alphabet,
+) {
+  count = node.opening_count(alphabet)
+  indexes[root].set(node.depth, id, count)
+  for top in blocks {
+    if edit indexes.get(top) is some(openings) { openings.set(node.depth, id, count) }
+  }
+}
