@@ -5,7 +5,7 @@
 
 pub module
 
-part blocks, proofs/book, proofs/order, proofs/runs
+part blocks, reserving, proofs/book, proofs/order, proofs/runs
 
 import big
 import ./src/alphabet { Alphabet }
@@ -16,8 +16,8 @@ import ./src/words { all_words, word_of }
 pub type AlphabetError = alphabet.AlphabetError
 
 // Why a code can't be stored. A clash holds a stored code that equals the new one, begins it, or
-// begins with it.
-pub type Refusal = empty | unknown_symbol(Char) | clash(Text)
+// begins with it. `:swallows` holds a longer reserved prefix that the new code begins.
+pub type Refusal = empty | unknown_symbol(Char) | clash(Text) | swallows(Text)
 
 Refusal is Shown {
   fn text(self) -> Text {
@@ -25,6 +25,7 @@ Refusal is Shown {
       :empty => "a code needs at least one symbol"
       :unknown_symbol(symbol) => "'{symbol}' isn't in the alphabet"
       :clash(stored) => "it clashes with the stored code \"{stored}\""
+      :swallows(prefix) => "it would swallow the reserved block \"{prefix}\""
     }
   }
 }
@@ -62,13 +63,23 @@ ReadError is Shown {
   }
 }
 
-pub type CodeBook<Value: Owned> { tree: Tree, values: Map<Text, Value> }
+pub type CodeBook<Value: Owned> { tree: Tree, values: Map<Text, Value>, reserved: Set<Text> }
   // No stored code ever begins another.
   claim every a, _ in @values {
     every b, _ in @values {
       if b.starts_with(a) { a == b }
     }
   }
+  // No stored code ever swallows a reserved block, and no two of those overlap.
+  claim every code, _ in @values {
+    every prefix in @reserved { not swallows(code, prefix) }
+  }
+  claim every a in @reserved {
+    every b in @reserved {
+      if b.starts_with(a) { a == b }
+    }
+  }
+  claim every pub method except [get, reserve, release] { identical(@reserved, old @reserved) }
   // A book keeps the alphabet that it was made with.
   claim every pub method except [get] { @symbols() == (old self).symbols() }
   // The tree has just the codes that have values.
@@ -76,6 +87,13 @@ pub type CodeBook<Value: Owned> { tree: Tree, values: Map<Text, Value> }
   claim every word: List<Char> {
     if @tree.has_code(word) {
       any code, _ in @values { word_of(code) == word }
+    }
+  }
+  // It has just the book's reserved prefixes too.
+  claim every prefix in @reserved { @tree.has_reserved(word_of(prefix)) }
+  claim every word: List<Char> {
+    if @tree.has_reserved(word) {
+      any prefix in @reserved { word_of(prefix) == word }
     }
   }
 
@@ -86,8 +104,9 @@ pub fn CodeBook.new(symbols: Str) -> CodeBook<Value> fails AlphabetError {
   claim succeeds == alphabet.can_be_used(word_of(symbols))
   claim if fails reason { alphabet.is_true_of(word_of(symbols), reason) }
   claim if succeeds { result.size() == 0 and result.symbols() == word_of(symbols) }
+  claim if succeeds { result.reserved.is_empty() }
 
-  CodeBook { tree: Tree.new(Alphabet.new(symbols)), values: Map() }
+  CodeBook { tree: Tree.new(Alphabet.new(symbols)), values: Map(), reserved: Set() }
 }
 
 // Returns the symbols that the book was made with.
@@ -138,9 +157,10 @@ pub fn CodeBook.refusal(self, code: Str) -> Refusal? {
   // A stream couldn't show how many empty codes it held.
   if code.is_empty() { return :empty }
   if @tree.alphabet.first_unknown(code) is some(symbol) { return :unknown_symbol(symbol) }
-  stored = try @tree.find_clash(code)
-  proof tree_agrees(self, stored)
-  :clash(stored)
+  match try @tree.find_obstacle(code) {
+    :code(stored) => :clash(stored)
+    :reserved(prefix) => :swallows(prefix)
+  }
 }
 
 // Stores a value under a free code. It never replaces a value, since a code clashes with itself.
@@ -230,7 +250,7 @@ pub fn CodeBook.free_count(self, length: Size) -> big.Nat {
 }
 
 // Returns a free code of this length, or none if there isn't one. Storing it leaves at least as
-// many codes free, at every length, as storing any other would. It isn't reserved until it's
+// many codes free, at every length, as storing any other would. It stays free until it's
 // inserted.
 pub fn CodeBook.suggest(self, length: Size) -> Text? {
   claim never panics
@@ -341,15 +361,22 @@ pub fn CodeBook.read(self, stream: Str) -> List<Entry<Value>> fails ReadError {
 
 pub spec fn clashes(a: Str, b: Str) -> Bool { a.starts_with(b) or b.starts_with(a) }
 
+// The code begins a longer prefix, so it would leave no room for that block.
+pub spec fn swallows(code: Str, prefix: Str) -> Bool { prefix.starts_with(code) and prefix != code }
+
+pub spec fn CodeBook.is_reserved(self, prefix: Str) -> Bool { @reserved.has(prefix) }
+
 pub spec fn CodeBook.is_well_formed(self, code: Str) -> Bool {
   not code.is_empty() and every symbol in word_of(code) { @symbols().has(symbol) }
 }
 
 pub spec fn CodeBook.is_free(self, code: Str) -> Bool {
-  @is_well_formed(code) and every stored, _ in @values { not clashes(stored, code) }
+  @is_well_formed(code)
+    and (every stored, _ in @values { not clashes(stored, code) })
+    and every prefix in @reserved { not swallows(code, prefix) }
 }
 
-// Tries every word of this length against every stored code.
+// Tries every word of this length against every stored code and reserved prefix.
 pub spec fn CodeBook.free_words(self, length: Int) -> [List<Char>] {
   all_words(@symbols(), length).filter(word => @has_room_for(word))
 }
@@ -360,7 +387,9 @@ pub spec fn CodeBook.count_left(self, code: Str, length: Int) -> Int {
 }
 
 spec fn CodeBook.has_room_for(self, word: [Char]) -> Bool {
-  word.size > 0 and every stored, _ in @values { not words.clash(word_of(stored), word) }
+  word.size > 0
+    and (every stored, _ in @values { not words.clash(word_of(stored), word) })
+    and every prefix in @reserved { not words.swallows(word, word_of(prefix)) }
 }
 
 pub spec fn CodeBook.is_true_of(self, code: Str, reason: Refusal) -> Bool {
@@ -368,6 +397,9 @@ pub spec fn CodeBook.is_true_of(self, code: Str, reason: Refusal) -> Bool {
     :empty => code.is_empty()
     :unknown_symbol(symbol) => word_of(code).has(symbol) and not @symbols().has(symbol)
     :clash(stored) => @has(stored) and clashes(stored, code)
+    :swallows(prefix) => @is_reserved(prefix)
+      and swallows(code, prefix)
+      and every stored, _ in @values { not clashes(stored, code) }
   }
 }
 

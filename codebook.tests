@@ -53,6 +53,7 @@ test "a refusal is explained in words" {
   expect "{Refusal.empty}" == "a code needs at least one symbol"
   expect "{Refusal.unknown_symbol('#')}" == "'#' isn't in the alphabet"
   expect "{Refusal.clash("911")}" == `it clashes with the stored code "911"`
+  expect "{Refusal.swallows("21")}" == `it would swallow the reserved block "21"`
 }
 
 test "removing a code frees the beginnings that no other code has" {

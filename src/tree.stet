@@ -1,9 +1,13 @@
 // A set of codes, kept as a trie. There's a node for each beginning of a code, and the codes are
 // the leaves, so none can begin another.
 //
+// A reserved prefix is kept as its last symbol, in the node for the rest of it. So the words that
+// would swallow a block have nodes, and aren't free, while the block itself has none until it's
+// used. A leaf that keeps a reserved symbol isn't a code.
+//
 // The nodes are in one list, and nothing recurses, so a code can be of any length.
 
-part indexing, walking, proofs/shape, proofs/counting, proofs/suggesting
+part indexing, reserving, walking, proofs/shape, proofs/counting, proofs/suggesting
 
 import big { Nat }
 import ./alphabet { Alphabet }
@@ -27,13 +31,19 @@ type Node {
   link: Link? = none,
   depth: Size = 0,
   children: Map<Char, NodeId> = Map(),
+  reserved: Box<Set<Char>>? = none,  // This is never an empty set.
   frontier: Size = 0,
   reopened: Box<RankSet>? = none,  // Most nodes never need one.
   word: ProofOnly<List<Char>> = proof_only([]),
 }
 
 // The root of an empty tree has no children either, but the empty text is never a code.
-fn Node.is_code(self) -> Bool { @depth > 0 and @children.is_empty() }
+fn Node.is_code(self) -> Bool { @depth > 0 and @children.is_empty() and @reserved is none }
+
+// The node's word and this symbol make a reserved prefix.
+fn Node.reserves(self, symbol: Char) -> Bool {
+  @reserved is some(symbols) and symbols.value.has(symbol)
+}
 
 fn Node.opening_count(self, alphabet: Alphabet) -> Int {
   if @is_code() { 0 } else { alphabet.symbols.size - @children.size }
@@ -94,12 +104,14 @@ fn Node.remove_child(edit self, symbol: Char, alphabet: Alphabet) {
   }
 }
 
-// `spare` lists the nodes that have been removed, whose places can be used again. `indexes` has the
-// openings at or below the root, and at or below some other nodes.
+// `spare` lists the nodes that have been removed, whose places can be used again. `code_counts` has
+// the number of codes at or below each node. `indexes` has the openings at or below the root, and
+// at or below some other nodes.
 pub type Tree {
   pub readonly alphabet: Alphabet,
   nodes: List<Node>,
   spare: List<NodeId>,
+  code_counts: List<Size>,
   indexes: Map<NodeId, Openings>,
 }
   claim @nodes.size > 0 and @nodes[root].depth == 0
@@ -159,10 +171,17 @@ pub spec fn Tree.has_code(self, word: [Char]) -> Bool {
   any node in @nodes { node.is_code() and node.word == word }
 }
 
+pub spec fn Tree.has_reserved(self, word: [Char]) -> Bool {
+  word.size > 0 and any node in @nodes {
+    node.word == word[..word.size - 1] and node.reserves(word[word.size - 1])
+  }
+}
+
 // This doesn't ask whether the word is in the alphabet.
 pub spec fn Tree.is_free(self, word: [Char]) -> Bool {
   word.size > 0 and every node in @nodes {
-    if node.is_code() { not clash(node.word, word) }
+    (if node.is_code() { not clash(node.word, word) })
+      and (if node.reserved is not none { not word.is_prefix_of(node.word) })
   }
 }
 
@@ -194,31 +213,42 @@ pub fn Tree.new(take alphabet: Alphabet) -> Tree {
 
   var openings = Openings.new()
   openings.set(0, root, alphabet.symbols.size)
-  Tree { alphabet, nodes: [Node {}], spare: [], indexes: Map.of_pairs([(root, openings)]) }
+  Tree {
+    alphabet,
+    nodes: [Node {}],
+    spare: [],
+    code_counts: [0],
+    indexes: Map.of_pairs([(root, openings)]),
+  }
 }
 
-// Returns a code that begins the text, or that the text begins.
-pub fn Tree.find_clash(self, text: Str) -> Text? {
-  claim if not text.is_empty() { (result is none) == @is_free(word_of(text)) }
-  claim if not text.is_empty() and result is some(code) {
-    @has_code(word_of(code)) and clash(word_of(code), word_of(text))
+// Why a text isn't free: it clashes with a code, or begins a longer reserved prefix.
+pub type Obstacle = code(Text) | reserved(Text)
+
+// Returns a code if there's one in the way, and otherwise a reserved prefix.
+pub fn Tree.find_obstacle(self, text: Str) -> Obstacle? {
+  spec word = word_of(text)
+
+  proved require not text.is_empty()
+  claim (result is none) == @is_free(word)
+  claim if result is some(:code(code)) { @has_code(word_of(code)) and clash(word_of(code), word) }
+  claim if result is some(:reserved(prefix)) {
+    @has_reserved(word_of(prefix))
+      and words.swallows(word, word_of(prefix))
+      and every code: List<Char> {
+        if @has_code(code) { not clash(code, word) }
+      }
   }
 
-  var id = @follow(text)
-  proof free_past_an_opening(self, word_of(text), id)
-  if not @nodes[id].is_code() and @nodes[id].depth < text.char_count() { return none }
+  stop = @follow(text)
+  proof free_past_an_opening(self, word, stop)
+  if not @nodes[stop].is_code() and @nodes[stop].depth < text.char_count() { return none }
 
-  spec stop = id
-  while not @nodes[id].children.is_empty() {
-    invariant @is_in_use(id) and @nodes[stop].word.is_prefix_of(@nodes[id].word)
-    invariant if @nodes[stop].is_code() { id == stop }
-    decreases greatest_depth(@nodes) - @nodes[id].depth
-
-    prove @nodes[id].children.get(@nodes[id].children.key_at(0)) == @nodes[id].children.value_at(0)
-    id = @nodes[id].children.value_at(0)
-  }
-
-  words.text_of(@symbols_of(id))
+  leaf = @leaf_under(stop)
+  var symbols = @symbols_of(leaf)
+  reserved = @nodes[leaf].reserved else return :code(words.text_of(symbols))
+  symbols.push(reserved.value.key_at(0))
+  :reserved(words.text_of(symbols))
 }
 
 // How a text starts: with a code of this length, with only part of one, or with neither.
@@ -259,7 +289,7 @@ pub fn Tree.start_of(self, text: Str) -> Start {
   if node.is_code() { return :code(node.depth) }
 
   is_all_read = text.first_chars(node.depth).size == text.size
-  if is_all_read and not node.children.is_empty() { :unfinished } else { :unknown }
+  if is_all_read and @code_counts[id] > 0 { :unfinished } else { :unknown }
 }
 
 // Returns how many free words of this length begin with a prefix that's in the alphabet.
@@ -438,7 +468,10 @@ fn Tree.add_leaf(edit self, parent: NodeId, symbol: Char, blocks: [NodeId]) -> N
   }
 
   id = @spare.pop() else @nodes.size
+  if not @nodes[parent].is_code() { count_code(edit @code_counts, @nodes, parent, 1) }
   if id == @nodes.size { @nodes.push(leaf) } else { @nodes[id] = leaf }
+  @code_counts.grow_to(@nodes.size, 0)
+  @code_counts[id] = 1
   @nodes[parent].add_child(symbol, id, @alphabet)
   reindex(edit @indexes, blocks, parent, @nodes[parent], @alphabet)
   id
@@ -464,6 +497,17 @@ fn Tree.remove_leaf(edit self, id: NodeId, blocks: [NodeId]) -> NodeId {
   @spare.push(id)
   @indexes.swap_remove(id)
   @nodes[parent].remove_child(symbol, @alphabet)
+  if not @nodes[parent].is_code() { count_code(edit @code_counts, @nodes, parent, -1) }
   reindex(edit @indexes, blocks, parent, @nodes[parent], @alphabet)
   parent
+}
+
+// Adds a code to the counts of a node and of all those above it, or takes one away.
+fn count_code(edit code_counts: List<Size>, nodes: [Node], id: NodeId, change: Int) {
+  var at = id
+  code_counts[at] += change
+  while nodes[at].link is some(link) {
+    at = link.parent
+    code_counts[at] += change
+  }
 }

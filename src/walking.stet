@@ -41,3 +41,19 @@ fn Tree.nodes_under(self, top: NodeId) -> List<NodeId> {
 
   found
 }
+
+// Returns a leaf that's at or below a node. It's a code if any of them is.
+fn Tree.leaf_under(self, top: NodeId) -> NodeId {
+  var id = top
+  while @child_toward_a_code(id) is some(child) { id = child }
+  id
+}
+
+// Returns the first child that leads to a code, or just the first child if none does.
+fn Tree.child_toward_a_code(self, id: NodeId) -> NodeId? {
+  for _, child in @nodes[id].children {
+    if @code_counts[child] > 0 or @code_counts[id] == 0 { return child }
+  }
+
+  none
+}

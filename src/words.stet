@@ -26,8 +26,22 @@ pub fn text_of(word: [Char]) -> Text {
   text
 }
 
+// Returns all but the last symbol of a text, and that symbol.
+pub fn split_last(text: Str) -> (Text, Char) {
+  proved require not text.is_empty()
+  claim word_of(result.0) + [result.1] == word_of(text)
+
+  symbols = text.char_list()
+  (text_of(symbols[..symbols.size - 1]), symbols[symbols.size - 1])
+}
+
 // One of the two begins the other, or they're equal.
 pub spec fn clash(a: [Char], b: [Char]) -> Bool { a.is_prefix_of(b) or b.is_prefix_of(a) }
+
+// The code begins the prefix, and is shorter, so it would leave no room for that block.
+pub spec fn swallows(code: [Char], prefix: [Char]) -> Bool {
+  code.is_prefix_of(prefix) and code.size < prefix.size
+}
 
 // Every word of this length that the symbols can spell.
 pub spec fn all_words(symbols: [Char], length: Int) -> [List<Char>] {

@@ -1,6 +1,6 @@
 // Examples of looking into, reserving and renumbering blocks.
 
-import codebook { CodeBook }
+import codebook { CodeBook, ReserveError }
 
 // A book of digits, in which each code's value is its position in the list.
 fn book_of(codes: [Str]) -> CodeBook<Int> {
@@ -53,4 +53,50 @@ test "a suggestion spares the block's short codes" {
   var book = book_of(["250", "911"])
   expect book.suggest_in("2", 3) == "251" and book.suggest_in("2", 2) == "20"
   expect book.suggest_in("3", 1) == "3"
+}
+
+test "a code can't swallow a reserved block, whose own codes stay free" {
+  var book = book_of([])
+  book.reserve("21")
+  expect book.insert("2", 0) fails :swallows("21")
+  expect book.size() == 0 and book.recognize(each("", "2", "21")) is :unknown
+  expect book.free_count(1).to_u64() == 9 and book.free_count(2).to_u64() == 100
+  expect book.insert("21", 0) succeeds
+}
+
+test "releasing says whether that exact prefix was reserved" {
+  var book = book_of([])
+  book.reserve("21")
+  expect not book.release(each("", "2", "210", "x"))
+  expect book.release("21") and not book.release("21")
+  expect book.size() == 0 and book.insert("2", 0) succeeds
+}
+
+test "a block that can't be reserved names what's in the way" {
+  var book = book_of(["0", "200"])
+  book.reserve("20")
+  expect book.reserve("05") fails :swallowed_by("0")
+  expect book.reserve("2005") fails :swallowed_by("200")
+  expect book.reserve(each("2", "20", "205")) fails :overlaps("20")
+  expect book.reserve("") fails :empty
+  expect book.reserve("3x") fails :unknown_symbol('x')
+  expect book.reserve("0") succeeds and book.reserved_prefixes() == ["0", "20"]
+  expect book.insert("2", 0) fails :clash("200")
+  expect book.insert("205", 0) succeeds
+}
+
+test "a clash is reported first, even if the reservation is older" {
+  var book = book_of([])
+  book.reserve("2000")
+  book.insert("2999", 0)
+  expect book.refusal("2") == :clash("2999") and book.refusal("20") == :swallows("2000")
+  expect book.read("2") fails :unfinished(0)
+  expect book.read("20") fails :unknown(0)
+}
+
+test "a refused reservation is explained in words" {
+  expect "{ReserveError.empty}" == "a reserved prefix needs at least one symbol"
+  expect "{ReserveError.unknown_symbol('x')}" == "'x' isn't in the alphabet"
+  expect "{ReserveError.swallowed_by("0")}" == `the stored code "0" swallows it`
+  expect "{ReserveError.overlaps("20")}" == `it overlaps the reserved block "20"`
 }

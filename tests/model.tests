@@ -8,13 +8,25 @@ const all_symbols = "é1😀→"
 const longest = 4
 
 type AlphabetSize = Int where 1 <= it <= 4
-type Model { symbols: List<Char>, values: Map<Text, Int> = Map() }
+type Model { symbols: List<Char>, values: Map<Text, Int> = Map(), reserved: List<Text> = [] }
 
 fn Model.clashes(self, code: Str) -> List<Text> {
   @values.keys().filter(stored => stored.starts_with(code) or code.starts_with(stored))
 }
 
-fn Model.is_free(self, code: Str) -> Bool { not code.is_empty() and @clashes(code).is_empty() }
+fn swallows(code: Str, prefix: Str) -> Bool { prefix.starts_with(code) and prefix.size > code.size }
+
+fn Model.swallowed(self, code: Str) -> List<Text> {
+  @reserved.filter(prefix => swallows(code, prefix))
+}
+
+fn Model.is_free(self, code: Str) -> Bool {
+  not code.is_empty() and @clashes(code).is_empty() and @swallowed(code).is_empty()
+}
+
+fn Model.first_unknown(self, text: Str) -> Char? {
+  text.chars.first_where(symbol => not @symbols.has(symbol))
+}
 
 fn Model.free_codes(self, length: Int) -> List<Text> {
   var texts: List<Text> = [""]
@@ -86,6 +98,8 @@ fn Pair.insert(edit self, code: Str, value: Int) {
   if @model.is_free(code) {
     expect @book.insert(code, value) succeeds
     @model.values[code] = value
+  } else if @model.clashes(code).is_empty() {
+    expect @book.insert(code, value) fails :swallows(named) and @model.swallowed(code).has(named)
   } else {
     refusal = @book.refusal(code)
     expect refusal is some(:clash(named)) and @model.clashes(code).has(named)
@@ -103,6 +117,38 @@ fn Pair.lengthen(edit self, code: Str, suffix: Str) {
   @model.values.swap_remove(code)
 }
 
+fn Pair.reserve(edit self, prefix: Str) {
+  swallowers = @model.values.keys().filter(code => swallows(code, prefix))
+  overlaps = @model.reserved.filter(other => other.starts_with(prefix) or prefix.starts_with(other))
+  if prefix.is_empty() {
+    expect @book.reserve(prefix) fails :empty
+  } else if @model.first_unknown(prefix) is some(symbol) {
+    expect @book.reserve(prefix) fails :unknown_symbol(named) and named == symbol
+  } else if not swallowers.is_empty() {
+    expect @book.reserve(prefix) fails :swallowed_by(named) and swallowers.has(named)
+  } else if not overlaps.is_empty() {
+    expect @book.reserve(prefix) fails :overlaps(named) and overlaps.has(named)
+  } else {
+    expect @book.reserve(prefix) succeeds
+    @model.reserved.push(prefix)
+  }
+}
+
+fn Pair.release(edit self, prefix: Str) {
+  expect @book.release(prefix) == @model.reserved.has(prefix)
+  @model.reserved.retain(other => other != prefix)
+}
+
+fn Pair.change_a_block(edit self) {
+  prefix = @random_prefix()
+  match @rng.below(4) {
+    0 => @release(prefix)
+    1 => if @rng.choice(@model.reserved) is some(reserved) { @release(reserved) }
+    else => @reserve(prefix)
+  }
+}
+
+// Half of the runs never reserve a block.
 fn after_each_change<E>(size: AlphabetSize, seed: Int, check: fn(edit Pair) fails E) {
   var pair = Pair.new(size, seed)
   check(edit pair)
@@ -121,6 +167,10 @@ fn after_each_change<E>(size: AlphabetSize, seed: Int, check: fn(edit Pair) fail
     }
 
     check(edit pair)
+    if seed % 2 != 0 and pair.rng.below(2) == 0 {
+      pair.change_a_block()
+      check(edit pair)
+    }
   }
 }
 
@@ -149,6 +199,18 @@ test "a block's entries come in the model's order" (size: AlphabetSize, seed: In
     expected = pair.model.codes_in_order("").filter(code => code.starts_with(prefix))
     expect entries.map(entry => "{entry.code}") == expected
     expect entries.all(entry => entry.value == pair.model.values[entry.code])
+  })
+}
+
+test "the reserved prefixes are the model's, in order" (size: AlphabetSize, seed: Int) {
+  after_each_change(size, seed, (edit pair) => {
+    as_codes = Model {
+      symbols: pair.model.symbols,
+      values: Map.of(pair.model.reserved, prefix => (prefix, 0)),
+    }
+
+    expect pair.book.reserved_prefixes() == as_codes.codes_in_order("")
+    for entry in pair.book.entries() { expect pair.model.swallowed(entry.code).is_empty() }
   })
 }
 
@@ -296,6 +358,8 @@ test "suggestions of one length fill an empty block in order" (size: AlphabetSiz
     for code, _ in pair.model.values {
       if code.starts_with(prefix) { trial.remove(code) }
     }
+
+    for smaller in pair.model.swallowed(prefix) { trial.release(smaller) }
 
     for code in trial.model.free_codes(length).filter(code => code.starts_with(prefix)) {
       expect trial.book.suggest_in(prefix, length) == code
