@@ -37,8 +37,9 @@ pub fn CodeBook.free_count_in(self, prefix: Str, length: Size) -> big.Nat {
   @tree.free_count_in(prefix, length)
 }
 
-// Returns a free code of this length in the block, or none if there isn't one. Storing it leaves at
-// least as many codes free, at every length, as storing any other of the block's would.
+// Returns a free code of this length in the block, or none if there isn't one to suggest. A code in
+// a reserved block is suggested only if the prefix begins with the reserved one. Storing the code
+// leaves at least as many free, at every length, as any other that could have been suggested.
 //
 // This changes no entry. It edits the book only to index the block when it's first asked, so that
 // later suggestions don't have to search it.
@@ -67,5 +68,10 @@ fn CodeBook.in_order(self, texts: Set<Text>) -> List<Text> {
 }
 
 pub spec fn CodeBook.could_suggest(self, code: Str, prefix: Str, length: Int) -> Bool {
-  code.char_count() == length and code.starts_with(prefix) and @is_free(code)
+  code.char_count() == length
+    and code.starts_with(prefix)
+    and @is_free(code)
+    and every reserved in @reserved {
+      if code.starts_with(reserved) { prefix.starts_with(reserved) }
+    }
 }

@@ -249,15 +249,15 @@ pub fn CodeBook.free_count(self, length: Size) -> big.Nat {
   @tree.free_count_in("", length)
 }
 
-// Returns a free code of this length, or none if there isn't one. Storing it leaves at least as
-// many codes free, at every length, as storing any other would. It stays free until it's
-// inserted.
+// Returns a free code of this length outside the reserved blocks, or none if there isn't one.
+// Storing it leaves at least as many codes free, at every length, as storing any other such code
+// would. It stays free until it's inserted.
 pub fn CodeBook.suggest(self, length: Size) -> Text? {
   claim never panics
   claim terminates
-  claim if result is some(code) { code.char_count() == length and @is_free(code) }
+  claim if result is some(code) { @could_suggest(code, "", length) }
   claim every rival: Text {
-    if rival.char_count() == length and @is_free(rival) {
+    if @could_suggest(rival, "", length) {
       result is some(code) and every other_length: Size {
         @count_left(rival, other_length) <= @count_left(code, other_length)
       }

@@ -69,7 +69,7 @@ pub fn a_suggestion_leaves_the_most(
   rival: Str,
   length: Size,
 ) -> ProofOnly<Bool> {
-  claim if book.is_free(rival) { succeeds and result }
+  claim if book.could_suggest(rival, "", rival.char_count()) { succeeds and result }
 
   suggested = book.suggest(rival.char_count()) else return proof_only(false)
   with_rival = count_after_storing(book, rival, length)

@@ -19,9 +19,7 @@ fn Tree.openings_under(self, top: NodeId) -> Openings {
   proved require @is_in_use(top)
 
   var openings = Openings.new()
-  for id in @nodes_under(top) {
-    openings.set(@nodes[id].depth, id, @nodes[id].opening_count(@alphabet))
-  }
+  for id in @nodes_under(top) { record(edit openings, @nodes, top, id, @alphabet) }
 
   openings
 }
@@ -43,13 +41,22 @@ fn Tree.blocks_around(self, id: NodeId) -> List<NodeId> {
 fn reindex(
   edit indexes: Map<NodeId, Openings>,
   blocks: [NodeId],
+  nodes: [Node],
   id: NodeId,
-  node: Node,
   alphabet: Alphabet,
 ) {
-  count = node.opening_count(alphabet)
-  indexes[root].set(node.depth, id, count)
+  record(edit indexes[root], nodes, root, id, alphabet)
   for top in blocks {
-    if edit indexes.get(top) is some(openings) { openings.set(node.depth, id, count) }
+    if edit indexes.get(top) is some(openings) { record(edit openings, nodes, top, id, alphabet) }
   }
+}
+
+// Records a node's openings in the index of the block whose top node is given.
+fn record(edit openings: Openings, nodes: [Node], top: NodeId, id: NodeId, alphabet: Alphabet) {
+  node = nodes[id]
+
+  // Reserved blocks don't overlap, so if both nodes are in one, it's the same one.
+  is_offered = node.is_in_reserved_block == nodes[top].is_in_reserved_block
+    and node.first_unused(alphabet) is not none
+  openings.set(node.depth, id, node.opening_count(alphabet), is_offered)
 }

@@ -7,25 +7,47 @@
 import big { Nat }
 import ./alphabet { SymbolCount }
 
-// The nodes of one depth that have openings, and how many each has.
-type Level { by_node: Map<Size, SymbolCount> = Map(), total: Size = 0 }
-  claim @total == @by_node.entry_list().sum(entry => entry.value)
-  claim every _, count in @by_node { count > 0 }
+// The nodes of one depth that have openings, and how many each has. A node is withheld if all of
+// its openings are in reserved blocks, so that they're counted but not suggested.
+type Level {
+  offered: Map<Size, SymbolCount> = Map(),
+  withheld: Map<Size, SymbolCount> = Map(),
+  total: Size = 0,
+}
+  claim @total
+    == @offered.entry_list().sum(entry => entry.value)
+      + @withheld.entry_list().sum(entry => entry.value)
+  claim every node, count in @offered { count > 0 and not @withheld.has(node) }
+  claim every _, count in @withheld { count > 0 }
+
+fn Level.is_empty(self) -> Bool { @offered.is_empty() and @withheld.is_empty() }
+
+fn Level.count_at(self, node: Size) -> SymbolCount {
+  @offered.get(node) else @withheld.get(node) else 0
+}
+
+fn Level.set(edit self, node: Size, count: SymbolCount, is_offered: Bool) {
+  @total += count - @count_at(node)
+  if count > 0 and is_offered { @offered[node] = count } else { @offered.swap_remove(node) }
+  if count > 0 and not is_offered { @withheld[node] = count } else { @withheld.swap_remove(node) }
+}
 
 pub type Openings { levels: List<Level> }
   // The index is only as deep as its deepest opening, so a code that's gone costs no more time.
-  claim if @levels.last() is some(deepest) { not deepest.by_node.is_empty() }
+  claim if @levels.last() is some(deepest) { not deepest.is_empty() }
 
 pub fn Openings.new() -> Openings {
   claim every depth: Size {
-    every node: Size { result.count_at(depth, node) == 0 }
+    every node: Size {
+      result.count_at(depth, node) == 0 and not result.offers(depth, node)
+    }
   }
 
   Openings { levels: [] }
 }
 
-// Records how many openings a node now has.
-pub fn Openings.set(edit self, depth: Size, node: Size, count: SymbolCount) {
+// Records how many openings a node now has, and whether one of them may be suggested.
+pub fn Openings.set(edit self, depth: Size, node: Size, count: SymbolCount, is_offered: Bool) {
   claim every at: Size {
     every other: Size {
       @count_at(at, other)
@@ -33,41 +55,50 @@ pub fn Openings.set(edit self, depth: Size, node: Size, count: SymbolCount) {
     }
   }
 
+  claim every at: Size {
+    every other: Size {
+      @offers(at, other)
+        == if at == depth and other == node {
+          count > 0 and is_offered
+        } else {
+          (old self).offers(at, other)
+        }
+    }
+  }
+
   // Growing the index just to trim it again would be slow, for each full node of a long code.
   if count == 0 and depth >= @levels.size { return }
 
   @levels.grow_to(depth + 1, Level {})
-  edit level = @levels[depth]
-  level.total += count - (level.by_node.get(node) else 0)
-  if count == 0 { level.by_node.swap_remove(node) } else { level.by_node[node] = count }
+  @levels[depth].set(node, count, is_offered)
 
   spec untrimmed = @levels
-  while @levels.last() is some(deepest) and deepest.by_node.is_empty() {
+  while @levels.last() is some(deepest) and deepest.is_empty() {
     invariant @levels.size <= untrimmed.size and identical(@levels, untrimmed[..@levels.size])
-    invariant every at in @levels.size..untrimmed.size { untrimmed[at].by_node.is_empty() }
+    invariant every at in @levels.size..untrimmed.size { untrimmed[at].is_empty() }
 
     _ = @levels.pop()
   }
 }
 
-// Returns the deepest node that has an opening, of those whose depth is less than `length`. A tie
-// goes to the last in its level, so that a node that has just been opened is filled first.
+// Returns the deepest node that's offered, of those whose depth is less than `length`. A tie goes
+// to the last in its level, so that a node that has just been opened is filled first.
 pub fn Openings.deepest_node(self, length: Size) -> Size? {
   claim if result is some(node) {
-    any depth in 0..length { @count_at(depth, node) > 0 }
+    any depth in 0..length { @offers(depth, node) }
   }
 
   claim every at in 0..length {
     every other: Size {
-      if @count_at(at, other) > 0 {
-        result is some(node) and any depth in at..length { @count_at(depth, node) > 0 }
+      if @offers(at, other) {
+        result is some(node) and any depth in at..length { @offers(depth, node) }
       }
     }
   }
 
   for depth in reverse 0..min(length, @levels.size) {
-    by_node = @levels[depth].by_node
-    if not by_node.is_empty() { return by_node.key_at(by_node.size - 1) }
+    offered = @levels[depth].offered
+    if not offered.is_empty() { return offered.key_at(offered.size - 1) }
   }
 
   none
@@ -106,7 +137,11 @@ fn Openings.count_between(self, from: Size, to: Size, base: Nat) -> Nat {
 pub spec fn Openings.count_at(self, depth: Int, node: Size) -> Int {
   claim result >= 0
 
-  if 0 <= depth < @levels.size { @levels[depth].by_node.get(node) else 0 } else { 0 }
+  if 0 <= depth < @levels.size { @levels[depth].count_at(node) } else { 0 }
+}
+
+pub spec fn Openings.offers(self, depth: Int, node: Size) -> Bool {
+  0 <= depth < @levels.size and @levels[depth].offered.has(node)
 }
 
 // The nodes of this depth that have openings, each once.
@@ -117,7 +152,8 @@ pub spec fn Openings.nodes_at(self, depth: Int) -> [Size] {
   claim result.sum(node => @count_at(depth, node)) == @total_at(depth)
 
   if 0 <= depth < @levels.size {
-    @levels[depth].by_node.entry_list().map(entry => entry.key)
+    @levels[depth].offered.entry_list().map(entry => entry.key)
+      + @levels[depth].withheld.entry_list().map(entry => entry.key)
   } else {
     []
   }

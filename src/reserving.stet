@@ -43,14 +43,27 @@ pub fn Tree.release(edit self, prefix: Str) {
 
 fn Tree.set_reserved(edit self, parent: NodeId, symbol: Char, is_reserved: Bool) {
   blocks = @blocks_around(parent)
+  inside = if @nodes[parent].children.get(symbol) is some(top) {
+    @nodes_under(top)
+  } else {
+    List<NodeId>()
+  }
+
   was_code = @nodes[parent].is_code()
-  @nodes[parent].set_reserved(symbol, is_reserved)
+  @nodes[parent].set_reserved(symbol, is_reserved, @alphabet)
   count_code(edit @code_counts, @nodes, parent, Int(@nodes[parent].is_code()) - Int(was_code))
-  reindex(edit @indexes, blocks, parent, @nodes[parent], @alphabet)
+  reindex(edit @indexes, blocks, @nodes, parent, @alphabet)
+
+  // The indexes inside the block don't change, since their top nodes change along with the rest.
+  for id in inside {
+    @nodes[id].is_in_reserved_block = is_reserved
+    reindex(edit @indexes, blocks, @nodes, id, @alphabet)
+  }
 }
 
-fn Node.set_reserved(edit self, symbol: Char, is_reserved: Bool) {
+fn Node.set_reserved(edit self, symbol: Char, is_reserved: Bool, alphabet: Alphabet) {
   var symbols = @reserved.take() else Box.of(Set<Char>())
   if is_reserved { symbols.value.add(symbol) } else { symbols.value.swap_remove(symbol) }
   if not symbols.value.is_empty() { @reserved = symbols }
+  @track(symbol, alphabet)
 }

@@ -25,13 +25,15 @@ type Link { parent: NodeId, symbol: Char }
 
 // The root has no link, and nor does a node that has been removed.
 //
-// An alphabet can be too wide to search, so a node keeps track of its first opening. `frontier` is
-// the rank of an opening, or else the alphabet's size, and `reopened` has the openings before it.
+// An alphabet can be too wide to search, so a node keeps track of its first unused symbol, which
+// has no child and isn't reserved. `frontier` is the rank of an unused symbol, or else the
+// alphabet's size, and `reopened` has the unused ones before it.
 type Node {
   link: Link? = none,
   depth: Size = 0,
   children: Map<Char, NodeId> = Map(),
   reserved: Box<Set<Char>>? = none,  // This is never an empty set.
+  is_in_reserved_block: Bool = false,
   frontier: Size = 0,
   reopened: Box<RankSet>? = none,  // Most nodes never need one.
   word: ProofOnly<List<Char>> = proof_only([]),
@@ -49,59 +51,66 @@ fn Node.opening_count(self, alphabet: Alphabet) -> Int {
   if @is_code() { 0 } else { alphabet.symbols.size - @children.size }
 }
 
-spec fn Node.tracks_openings(self, symbols: [Char]) -> Bool {
+fn Node.uses(self, symbol: Char) -> Bool { @children.has(symbol) or @reserves(symbol) }
+
+spec fn Node.tracks_unused(self, symbols: [Char]) -> Bool {
   opaque
 
   @frontier <= symbols.size
-    and (@frontier == symbols.size or not @children.has(symbols[@frontier]))
+    and (@frontier == symbols.size or not @uses(symbols[@frontier]))
     and every rank: Size {
       (@reopened is some(ranks) and ranks.value.has(rank))
-        == (rank < @frontier and not @children.has(symbols[rank]))
+        == (rank < @frontier and not @uses(symbols[rank]))
     }
 }
 
-// Returns the first symbol of the alphabet that doesn't follow the node, which has to have one.
-fn Node.first_opening(self, alphabet: Alphabet) -> Char {
-  proved require @tracks_openings(alphabet.symbols)
-  proved require any symbol in alphabet.symbols { not @children.has(symbol) }
-  claim alphabet.symbols.first_where(symbol => not @children.has(symbol)) == result
+// Returns the first symbol of the alphabet that the node doesn't use.
+fn Node.first_unused(self, alphabet: Alphabet) -> Char? {
+  proved require @tracks_unused(alphabet.symbols)
+  claim alphabet.symbols.first_where(symbol => not @uses(symbol)) == result
 
   if @reopened is some(ranks) and ranks.value.least() is some(rank) {
     return alphabet.symbols[rank]
   }
 
-  alphabet.symbols[@frontier]
+  alphabet.symbols.get(@frontier)
 }
 
-// The frontier never moves back, so it only passes each symbol once.
+// Catches up with a change in whether the node uses a symbol. The frontier never moves back, so it
+// only passes each symbol once.
+fn Node.track(edit self, symbol: Char, alphabet: Alphabet) {
+  if @uses(symbol) {
+    if edit @reopened is some(ranks) { ranks.value.remove(alphabet.rank_of(symbol)) }
+    while alphabet.symbols.get(@frontier) is some(next) and @uses(next) { @frontier += 1 }
+  } else if alphabet.rank_of(symbol) < @frontier {
+    var ranks = @reopened.take() else Box.of(RankSet.new())
+    ranks.value.add(alphabet.rank_of(symbol))
+    @reopened = ranks
+  }
+}
+
 fn Node.add_child(edit self, symbol: Char, child: NodeId, alphabet: Alphabet) {
-  proved require @tracks_openings(alphabet.symbols) and alphabet.symbols.has(symbol)
-  claim @tracks_openings(alphabet.symbols)
+  proved require @tracks_unused(alphabet.symbols) and alphabet.symbols.has(symbol)
+  claim @tracks_unused(alphabet.symbols)
   claim @children.size == old @children.size + Int(not (old @children).has(symbol))
   claim every other: Char {
     @children.get(other) == if other == symbol { some(child) } else { (old @children).get(other) }
   }
 
   @children[symbol] = child
-  if edit @reopened is some(ranks) { ranks.value.remove(alphabet.rank_of(symbol)) }
-  while alphabet.symbols.get(@frontier) is some(next) and @children.has(next) { @frontier += 1 }
+  @track(symbol, alphabet)
 }
 
 fn Node.remove_child(edit self, symbol: Char, alphabet: Alphabet) {
-  proved require @tracks_openings(alphabet.symbols) and alphabet.symbols.has(symbol)
-  claim @tracks_openings(alphabet.symbols)
+  proved require @tracks_unused(alphabet.symbols) and alphabet.symbols.has(symbol)
+  claim @tracks_unused(alphabet.symbols)
   claim @children.size == old @children.size - Int((old @children).has(symbol))
   claim every other: Char {
     @children.get(other) == if other == symbol { none } else { (old @children).get(other) }
   }
 
   @children.swap_remove(symbol)
-  rank = alphabet.rank_of(symbol)
-  if rank < @frontier {
-    var ranks = @reopened.take() else Box.of(RankSet.new())
-    ranks.value.add(rank)
-    @reopened = ranks
-  }
+  @track(symbol, alphabet)
 }
 
 // `spare` lists the nodes that have been removed, whose places can be used again. `code_counts` has
@@ -145,7 +154,7 @@ pub type Tree {
   claim every j in 0..@spare.size {
     every i in 0..j { @spare[i] != @spare[j] }
   }
-  claim every node in @nodes { node.tracks_openings(@alphabet.symbols) }
+  claim every node in @nodes { node.tracks_unused(@alphabet.symbols) }
   // No index of openings is ever out of date.
   claim @indexes.has(root)
   claim every top, openings in @indexes { @is_in_use(top) and @is_indexed_by(top, openings) }
@@ -212,7 +221,7 @@ pub fn Tree.new(take alphabet: Alphabet) -> Tree {
   claim every word: List<Char> { not result.has_code(word) }
 
   var openings = Openings.new()
-  openings.set(0, root, alphabet.symbols.size)
+  openings.set(0, root, alphabet.symbols.size, true)
   Tree {
     alphabet,
     nodes: [Node {}],
@@ -340,10 +349,12 @@ pub fn Tree.suggest_in(self, prefix: Str, length: Size) -> Text? {
   words.text_of(symbols)
 }
 
-// Returns the symbols that lead to a node, and on through its first opening.
+// Returns the symbols that lead to a node, and on through its first unused symbol.
 fn Tree.through_opening(self, id: NodeId) -> List<Char> {
   var symbols = @symbols_of(id)
-  symbols.push(@nodes[id].first_opening(@alphabet))
+  symbols.push(
+    @nodes[id].first_unused(@alphabet) else panic("an offered node has an unused symbol")
+  )
   symbols
 }
 
@@ -464,6 +475,7 @@ fn Tree.add_leaf(edit self, parent: NodeId, symbol: Char, blocks: [NodeId]) -> N
   leaf = Node {
     link: Link { parent, symbol },
     depth: @nodes[parent].depth + 1,
+    is_in_reserved_block: @nodes[parent].is_in_reserved_block or @nodes[parent].reserves(symbol),
     word: proof_only(@nodes[parent].word + [symbol]),
   }
 
@@ -473,7 +485,7 @@ fn Tree.add_leaf(edit self, parent: NodeId, symbol: Char, blocks: [NodeId]) -> N
   @code_counts.grow_to(@nodes.size, 0)
   @code_counts[id] = 1
   @nodes[parent].add_child(symbol, id, @alphabet)
-  reindex(edit @indexes, blocks, parent, @nodes[parent], @alphabet)
+  reindex(edit @indexes, blocks, @nodes, parent, @alphabet)
   id
 }
 
@@ -498,7 +510,7 @@ fn Tree.remove_leaf(edit self, id: NodeId, blocks: [NodeId]) -> NodeId {
   @indexes.swap_remove(id)
   @nodes[parent].remove_child(symbol, @alphabet)
   if not @nodes[parent].is_code() { count_code(edit @code_counts, @nodes, parent, -1) }
-  reindex(edit @indexes, blocks, parent, @nodes[parent], @alphabet)
+  reindex(edit @indexes, blocks, @nodes, parent, @alphabet)
   parent
 }
 

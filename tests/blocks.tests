@@ -100,3 +100,34 @@ test "a refused reservation is explained in words" {
   expect "{ReserveError.swallowed_by("0")}" == `the stored code "0" swallows it`
   expect "{ReserveError.overlaps("20")}" == `it overlaps the reserved block "20"`
 }
+
+test "a reserved block's codes are suggested only inside it" {
+  var book = book_of([])
+  book.reserve("21")
+  for expected in ["20", "22", "23", "24", "25", "26", "27", "28", "29"] {
+    expect book.suggest(2) == expected
+    book.insert(expected, 0)
+  }
+
+  expect book.free_count_in("2", 2).to_u64() == 1 and book.suggest_in("2", 2) is none
+  expect book.suggest_in("21", 2) == "21" and book.suggest_in("215", 4) == "2150"
+}
+
+test "there's no suggestion while all the free codes are reserved" {
+  var book = CodeBook<Int>.new("01")
+  book.insert("1", 0)
+  book.reserve("0")
+  expect book.free_count(2).to_u64() == 2 and book.suggest(2) is none
+  expect not book.release("00")
+  expect book.release("0") and book.suggest(2) == "00"
+}
+
+test "reserving a block closes the room beside its entries, and releasing opens it again" {
+  var book = book_of(["2150"])
+  expect book.suggest_in(each("", "2", "21", "215"), 4) == "2151"
+  book.reserve("21")
+  expect book.suggest(4) == "2000" and book.suggest_in("2", 4) == "2000"
+  expect book.suggest_in("21", 4) == "2151" and book.suggest_in("215", 4) == "2151"
+  book.release("21")
+  expect book.suggest(4) == "2151" and book.suggest_in("2", 4) == "2151"
+}

@@ -37,6 +37,14 @@ fn Model.free_codes(self, length: Int) -> List<Text> {
   texts.filter(text => @is_free(text))
 }
 
+// Lists the codes that could be suggested to someone who asks in this block.
+fn Model.candidates(self, prefix: Str, length: Int) -> List<Text> {
+  closed = @reserved.filter(reserved => not prefix.starts_with(reserved))
+  @free_codes(length).filter(
+    code => code.starts_with(prefix) and not closed.any(reserved => code.starts_with(reserved))
+  )
+}
+
 // Lists the stored codes that begin with the stem, by trying each next symbol in turn.
 fn Model.codes_in_order(self, stem: Str) -> List<Text> {
   if @values.has(stem) { return [stem] }
@@ -289,7 +297,7 @@ fn counts_after(code: Str, free_by_length: [List<Text>]) -> List<Int> {
 
 fn Model.expect_best(self, suggestion: Text?, prefix: Str, length: Int) {
   free_by_length = List.filled_by(longest + 1, each_length => @free_codes(each_length))
-  rivals = free_by_length[length].filter(code => code.starts_with(prefix))
+  rivals = @candidates(prefix, length)
   suggested = suggestion else {
     expect rivals.is_empty()
     return
@@ -327,13 +335,14 @@ test "a suggestion is the first free code after its stem" (size: AlphabetSize, s
     length = pair.rng.below(longest + 1)
     suggested = pair.book.suggest(length) else return
 
-    // This is as much of it as begins a stored code.
+    // This is as much of it as begins a stored code or a reserved prefix.
     var stem = suggested[..]
     while not stem.is_empty() and pair.model.is_free(stem) {
       stem = stem.first_chars(stem.char_count() - 1)
     }
 
-    expect pair.model.free_codes(length).first_where(code => code.starts_with(stem)) == suggested
+    expect pair.model.candidates("", length).first_where(code => code.starts_with(stem))
+      == suggested
   })
 }
 
@@ -361,7 +370,7 @@ test "suggestions of one length fill an empty block in order" (size: AlphabetSiz
 
     for smaller in pair.model.swallowed(prefix) { trial.release(smaller) }
 
-    for code in trial.model.free_codes(length).filter(code => code.starts_with(prefix)) {
+    for code in trial.model.candidates(prefix, length) {
       expect trial.book.suggest_in(prefix, length) == code
       trial.book.insert(code, 0)
     }
@@ -374,6 +383,10 @@ test "suggestions fill a lengthened code's family first" (size: AlphabetSize, se
   after_each_change(size, seed, (edit pair) => {
     code = pair.stored_code() else return
     var trial = copy pair
+    for reserved in pair.model.reserved {
+      if code.starts_with(reserved) { trial.release(reserved) }
+    }
+
     suffix = trial.random_text(1)
     trial.lengthen(code, suffix)
     family = trial.model.symbols.map(symbol => "{code}{symbol}")
