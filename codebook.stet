@@ -5,7 +5,7 @@
 
 pub module
 
-part blocks, reserving, proofs/book, proofs/order, proofs/runs
+part blocks, reserving, renumbering, proofs/book, proofs/order, proofs/runs
 
 import big
 import ./src/alphabet { Alphabet }
@@ -79,7 +79,9 @@ pub type CodeBook<Value: Owned> { tree: Tree, values: Map<Text, Value>, reserved
       if b.starts_with(a) { a == b }
     }
   }
-  claim every pub method except [get, reserve, release] { identical(@reserved, old @reserved) }
+  claim every pub method except [get, reserve, release, renumber] {
+    identical(@reserved, old @reserved)
+  }
   // A book keeps the alphabet that it was made with.
   claim every pub method except [get] { @symbols() == (old self).symbols() }
   // The tree has just the codes that have values.

@@ -1,6 +1,6 @@
 // Examples of looking into, reserving and renumbering blocks.
 
-import codebook { CodeBook, ReserveError }
+import codebook { CodeBook, RenumberError, ReserveError }
 
 // A book of digits, in which each code's value is its position in the list.
 fn book_of(codes: [Str]) -> CodeBook<Int> {
@@ -130,4 +130,55 @@ test "reserving a block closes the room beside its entries, and releasing opens 
   expect book.suggest_in("21", 4) == "2151" and book.suggest_in("215", 4) == "2151"
   book.release("21")
   expect book.suggest(4) == "2151" and book.suggest_in("2", 4) == "2151"
+}
+
+// Lists the entries with their values, and then the reserved prefixes.
+fn contents(book: CodeBook<Int>) -> Text {
+  entries = book.entries().map(entry => "{entry.code}={entry.value}")
+  (entries + book.reserved_prefixes().map(prefix => "[{prefix}]")).join(" ")
+}
+
+test "a block can be renumbered into itself, and back out" {
+  var book = book_of(["0", "20", "21", "22"])
+  book.reserve("2")
+  original = "0=0 20=1 21=2 22=3 [2]"
+  expect book.renumber("2", "22") == 3 and contents(book) == "0=0 220=1 221=2 222=3 [22]"
+  expect book.renumber("22", "2") == 3 and contents(book) == original
+  expect book.renumber("", "8") == 4 and contents(book) == "80=0 820=1 821=2 822=3 [82]"
+  expect book.renumber("8", "") == 4 and contents(book) == original
+  expect book.renumber("2", "2") == 3 and contents(book) == original
+}
+
+test "a block can join other entries, unless one is in the way" {
+  var book = book_of(["200", "215", "31", "400"])
+  expect book.renumber("2", "3") fails :stored("31")
+  expect book.renumber("2", "4") fails :stored("400")
+  expect book.renumber("31", "") fails :empty
+  expect book.renumber("7", "3") == 0 and contents(book) == "200=0 215=1 31=2 400=3"
+  expect book.renumber("21", "41") == 1 and contents(book) == "200=0 31=2 400=3 415=1"
+}
+
+test "renumbering can't swallow a block or overlap one, but can move entries into one" {
+  var book = book_of(["30"])
+  for prefix in ["2", "55"] { book.reserve(prefix) }
+  expect book.renumber(each("30", "2"), "5") fails :reserved("55")
+  expect book.renumber("2", "301") fails :stored("30")
+  expect book.renumber("55", "") fails :empty
+  expect book.renumber("3", "2") == 1 and contents(book) == "20=0 [2] [55]"
+}
+
+test "a refused renumbering gives the earliest of its reasons" {
+  var book = book_of(["20", "21", "315"])
+  book.reserve("305")
+  expect book.renumber("7x", "y") fails :unknown_symbol('x')
+  expect book.renumber(each("7", "2"), "3y") fails :unknown_symbol('y')
+  expect book.renumber("x", "x") fails :unknown_symbol('x')
+  expect book.renumber("2", "3") fails :stored("315")
+}
+
+test "a refused renumbering is explained in words" {
+  expect "{RenumberError.unknown_symbol('x')}" == "'x' isn't in the alphabet"
+  expect "{RenumberError.empty}" == "a code or a reserved prefix would become empty"
+  expect "{RenumberError.stored("31")}" == `the stored code "31" is in the way`
+  expect "{RenumberError.reserved("55")}" == `the reserved block "55" is in the way`
 }

@@ -14,6 +14,8 @@ fn Model.clashes(self, code: Str) -> List<Text> {
   @values.keys().filter(stored => stored.starts_with(code) or code.starts_with(stored))
 }
 
+fn overlap(a: Str, b: Str) -> Bool { a.starts_with(b) or b.starts_with(a) }
+
 fn swallows(code: Str, prefix: Str) -> Bool { prefix.starts_with(code) and prefix.size > code.size }
 
 fn Model.swallowed(self, code: Str) -> List<Text> {
@@ -127,7 +129,7 @@ fn Pair.lengthen(edit self, code: Str, suffix: Str) {
 
 fn Pair.reserve(edit self, prefix: Str) {
   swallowers = @model.values.keys().filter(code => swallows(code, prefix))
-  overlaps = @model.reserved.filter(other => other.starts_with(prefix) or prefix.starts_with(other))
+  overlaps = @model.reserved.filter(other => overlap(other, prefix))
   if prefix.is_empty() {
     expect @book.reserve(prefix) fails :empty
   } else if @model.first_unknown(prefix) is some(symbol) {
@@ -147,16 +149,60 @@ fn Pair.release(edit self, prefix: Str) {
   @model.reserved.retain(other => other != prefix)
 }
 
-fn Pair.change_a_block(edit self) {
-  prefix = @random_prefix()
-  match @rng.below(4) {
-    0 => @release(prefix)
-    1 => if @rng.choice(@model.reserved) is some(reserved) { @release(reserved) }
-    else => @reserve(prefix)
+// Works out the end result whatever it is, and then looks for what's wrong with it.
+fn Pair.renumber(edit self, from: Str, to: Str) {
+  if @model.first_unknown(from + to) is some(symbol) {
+    expect @book.renumber(from, to) fails :unknown_symbol(named) and named == symbol
+    return
+  }
+
+  codes = @model.values.keys().map(code => renumbered(code, from, to))
+  prefixes = @model.reserved.map(prefix => renumbered(prefix, from, to))
+  clashing = codes.filter(code => codes.count(other => overlap(code, other)) > 1)
+  swallowing = codes.filter(code => prefixes.any(prefix => swallows(code, prefix)))
+  swallowed = prefixes.filter(prefix => codes.any(code => swallows(code, prefix)))
+  overlapping = prefixes.filter(prefix => prefixes.count(other => overlap(prefix, other)) > 1)
+
+  staying_codes = @model.values.keys().filter(code => not code.starts_with(from))
+  staying_prefixes = @model.reserved.filter(prefix => not prefix.starts_with(from))
+  blocking_codes = first_shared(staying_codes, clashing, swallowing)
+  blocking_prefixes = first_shared(staying_prefixes, swallowed, overlapping)
+  if codes.has("") or prefixes.has("") {
+    expect @book.renumber(from, to) fails :empty
+  } else if not blocking_codes.is_empty() {
+    expect @book.renumber(from, to) fails :stored(named) and blocking_codes.has(named)
+  } else if not blocking_prefixes.is_empty() {
+    expect @book.renumber(from, to) fails :reserved(named) and blocking_prefixes.has(named)
+  } else {
+    expect (clashing + swallowed + overlapping).is_empty()
+    expect @book.renumber(from, to) == codes.size - staying_codes.size
+    @model.values =
+      Map.of_pairs(@model.values.map((code, value) => (renumbered(code, from, to), value)))
+    @model.reserved = prefixes
   }
 }
 
-// Half of the runs never reserve a block.
+fn renumbered(text: Str, from: Str, to: Str) -> Text {
+  if text.strip_prefix(from) is some(rest) { to + rest } else { text }
+}
+
+// Returns the texts that are in the first list, or if there are none, those in the second.
+fn first_shared(texts: [Text], first: [Text], second: [Text]) -> List<Text> {
+  shared = texts.filter(text => first.has(text))
+  if shared.is_empty() { texts.filter(text => second.has(text)) } else { shared }
+}
+
+fn Pair.change_a_block(edit self) {
+  prefix = @random_prefix()
+  match @rng.below(6) {
+    0 => @release(prefix)
+    1 => if @rng.choice(@model.reserved) is some(reserved) { @release(reserved) }
+    2 | 3 => @reserve(prefix)
+    else => @renumber(prefix, @random_prefix())
+  }
+}
+
+// Half of the runs never reserve or renumber a block.
 fn after_each_change<E>(size: AlphabetSize, seed: Int, check: fn(edit Pair) fails E) {
   var pair = Pair.new(size, seed)
   check(edit pair)
@@ -219,6 +265,16 @@ test "the reserved prefixes are the model's, in order" (size: AlphabetSize, seed
 
     expect pair.book.reserved_prefixes() == as_codes.codes_in_order("")
     for entry in pair.book.entries() { expect pair.model.swallowed(entry.code).is_empty() }
+  })
+}
+
+test "any block is renumbered just as the model would" (size: AlphabetSize, seed: Int) {
+  after_each_change(size, seed, (edit pair) => {
+    var trial = copy pair
+    trial.renumber(pair.random_prefix(), pair.random_prefix())
+    expect trial.book.size() == pair.book.size()
+    for code, value in trial.model.values { expect trial.book.get(code) == value }
+    expect Set.of(trial.book.reserved_prefixes()) == Set.of(trial.model.reserved)
   })
 }
 
