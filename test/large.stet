@@ -92,6 +92,13 @@ fn try_blocks() {
   timed("hand out 100,000 shorter ones there", () => hand_out(edit book, "2", 7))
   check(book.free_count_in("2", 8).to_u64() == 7_900_000, "the block's other codes to be free")
   timed("list that block", () => check(book.entries_in("2").size == 1_200_000, "all its entries"))
+
+  timed("reserve it", () => book.reserve("2"))
+  check(book.suggest(8) == "00000000", "other suggestions to keep out")
+  timed("hand out 100,000 codes inside it", () => hand_out(edit book, "2", 8))
+  timed("renumber it", () => check(book.renumber("2", "22") == 1_300_000, "all of it to move"))
+  check(book.free_count_in("22", 9).to_u64() == 7_800_000, "as much room as it had")
+  check(book.reserved_prefixes() == ["22"], "its reservation to move too")
 }
 
 fn try_a_long_code() {
@@ -106,7 +113,11 @@ fn try_a_long_code() {
     read_error(book, code + code[1..]) == :unfinished(code.size),
     "its last symbol to be missed",
   )
+  book.reserve(code)
+  check(book.suggest_in(code[1..], code.size) == code[1..] + "0", "its block to be searched")
+  check(book.renumber("1", "0") == 1 and book.renumber("0", "1") == 1, "it to be renumbered")
   check(book.remove(code) == 7, "it to be removed")
+  check(book.refusal("1") == :swallows(code), "its reservation to stay")
 }
 
 fn try_a_wide_alphabet() {

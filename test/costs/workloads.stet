@@ -92,6 +92,10 @@ pub fn mix_calls_on_long_codes(size: Size) {
     prefix = code.first_chars(length / 2)
     _ = (book.suggest_in(prefix, length), book.free_count_in(prefix, length))
     _ = book.entries_in(prefix)
+    book.reserve(suggested)
+    book.renumber(prefix, prefix + code)
+    book.renumber(prefix + code, prefix)
+    book.release(suggested)
     _ = book.remove(longer)
   }
 }
@@ -114,4 +118,36 @@ pub fn fill_a_wide_block(size: Size) {
   var book = wide_book(size)
   prefix = "{book.symbols()[1]}"
   while book.suggest_in(prefix, 2) is some(code) { book.insert(code, 0) }
+}
+
+// Reserves every other block of a wide book, and then asks for what's left beside and inside them.
+pub fn work_among_many_reserved_blocks(size: Size) {
+  var book = wide_book(size)
+  stem = "{book.symbols()[0]}"
+  prefixes = book.symbols().map(symbol => "{stem}{symbol}{symbol}")
+  for at in 0..size by 2 { book.reserve(prefixes[at]) }
+  for prefix in prefixes {
+    _ = (book.refusal(stem), book.recognize(stem), book.free_count(3))
+  }
+
+  while book.suggest_in(stem, 2) is some(code) { book.insert(code, 0) }
+  for at in 0..size by 2 {
+    book.insert(book.suggest_in(prefixes[at], 4) else panic("a reserved block has room"), 0)
+    book.release(prefixes[at])
+  }
+}
+
+// Moves one entry at a time into a block that's already full of others, and then all of them back.
+pub fn renumber_into_a_busy_block(size: Size) {
+  var book = CodeBook<Int>.new("0123456789")
+  for number in 0..size {
+    book.insert("2{number.zero_pad(5)}0", 0)
+    book.insert("3{number.zero_pad(5)}1", 0)
+  }
+
+  for number in 0..size {
+    book.renumber("3{number.zero_pad(5)}", "2{number.zero_pad(5)}")
+  }
+
+  book.renumber("2", "")
 }
