@@ -29,7 +29,11 @@ fn Level.count_at(self, node: Size) -> SymbolCount {
 fn Level.set(edit self, node: Size, count: SymbolCount, is_offered: Bool) {
   @total += count - @count_at(node)
   if count > 0 and is_offered { @offered[node] = count } else { @offered.swap_remove(node) }
-  if count > 0 and not is_offered { @withheld[node] = count } else { @withheld.swap_remove(node) }
+  if count > 0 and not is_offered {
+    @withheld[node] = count
+  } else if not @withheld.is_empty() {
+    @withheld.swap_remove(node)
+  }
 }
 
 pub type Openings { levels: List<Level> }

@@ -65,5 +65,5 @@ fn Node.set_reserved(edit self, symbol: Char, is_reserved: Bool, alphabet: Alpha
   var symbols = @reserved.take() else Box.of(Set<Char>())
   if is_reserved { symbols.value.add(symbol) } else { symbols.value.swap_remove(symbol) }
   if not symbols.value.is_empty() { @reserved = symbols }
-  @track(symbol, alphabet)
+  if @uses(symbol) { @mark_used(symbol, alphabet) } else { @mark_unused(symbol, alphabet) }
 }

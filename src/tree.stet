@@ -76,15 +76,17 @@ fn Node.first_unused(self, alphabet: Alphabet) -> Char? {
   alphabet.symbols.get(@frontier)
 }
 
-// Catches up with a change in whether the node uses a symbol. The frontier never moves back, so it
-// only passes each symbol once.
-fn Node.track(edit self, symbol: Char, alphabet: Alphabet) {
-  if @uses(symbol) {
-    if edit @reopened is some(ranks) { ranks.value.remove(alphabet.rank_of(symbol)) }
-    while alphabet.symbols.get(@frontier) is some(next) and @uses(next) { @frontier += 1 }
-  } else if alphabet.rank_of(symbol) < @frontier {
+// The frontier never moves back, so it only passes each symbol once.
+fn Node.mark_used(edit self, symbol: Char, alphabet: Alphabet) {
+  if edit @reopened is some(ranks) { ranks.value.remove(alphabet.rank_of(symbol)) }
+  while alphabet.symbols.get(@frontier) is some(next) and @uses(next) { @frontier += 1 }
+}
+
+fn Node.mark_unused(edit self, symbol: Char, alphabet: Alphabet) {
+  rank = alphabet.rank_of(symbol)
+  if rank < @frontier {
     var ranks = @reopened.take() else Box.of(RankSet.new())
-    ranks.value.add(alphabet.rank_of(symbol))
+    ranks.value.add(rank)
     @reopened = ranks
   }
 }
@@ -98,7 +100,7 @@ fn Node.add_child(edit self, symbol: Char, child: NodeId, alphabet: Alphabet) {
   }
 
   @children[symbol] = child
-  @track(symbol, alphabet)
+  @mark_used(symbol, alphabet)
 }
 
 fn Node.remove_child(edit self, symbol: Char, alphabet: Alphabet) {
@@ -110,7 +112,7 @@ fn Node.remove_child(edit self, symbol: Char, alphabet: Alphabet) {
   }
 
   @children.swap_remove(symbol)
-  @track(symbol, alphabet)
+  if not @reserves(symbol) { @mark_unused(symbol, alphabet) }
 }
 
 // `spare` lists the nodes that have been removed, whose places can be used again. `code_counts` has
