@@ -18,13 +18,12 @@ pub fn CodeBook.entries_in(self, prefix: Str) -> List<Entry<Value>> {
     every i in 0..j { @comes_before(result[i].code, result[j].code) }
   }
 
-  var entries = List<Entry<Value>>()
-  for code in @in_order(@tree.codes_in(prefix)) {
-    at = @values.position(code) else panic("each of the tree's codes has a value")
-    entries.push(Entry { code: @values.key_at(at), value: @values.value_at(at) })
+  codes = @codes_in(prefix)
+  prove every code in codes { @is_well_formed(code) } by {
+    tree.codes_are_in_the_alphabet(@tree, word_of(code))
   }
 
-  entries
+  @in_order(codes).map(code => @entry_for(code))
 }
 
 // Returns exactly how many of the block's codes of this length `insert` would accept.
@@ -33,6 +32,7 @@ pub fn CodeBook.free_count_in(self, prefix: Str, length: Size) -> big.Nat {
   claim terminates
   claim result.value() == @free_words(length).count(word => word_of(prefix).is_prefix_of(word))
 
+  proof block_counts_agree(self, word_of(prefix), length)
   if @tree.alphabet.first_unknown(prefix) is not none { return big.Nat.zero() }
   @tree.free_count_in(prefix, length)
 }
@@ -46,6 +46,7 @@ pub fn CodeBook.free_count_in(self, prefix: Str, length: Size) -> big.Nat {
 pub fn CodeBook.suggest_in(edit self, prefix: Str, length: Size) -> Text? {
   claim never panics
   claim terminates
+  claim identical(@values, old @values)
   claim if result is some(code) { @could_suggest(code, prefix, length) }
   claim every rival: Text {
     if @could_suggest(rival, prefix, length) {
@@ -55,16 +56,56 @@ pub fn CodeBook.suggest_in(edit self, prefix: Str, length: Size) -> Text? {
     }
   }
 
+  proof candidates_agree(self, prefix, length)
   if @tree.alphabet.first_unknown(prefix) is not none { return none }
   @tree.index_block(prefix)
+  proof candidates_agree(self, prefix, length)
   @tree.suggest_in(prefix, length)
+}
+
+fn CodeBook.codes_in(self, prefix: Str) -> Set<Text> {
+  claim every code: Text {
+    result.has(code) == (@has(code) and code.starts_with(prefix))
+  } by {
+    tree_agrees(self, code)
+    words.words_begin_alike(prefix, code)
+  }
+
+  @tree.codes_in(prefix)
+}
+
+fn CodeBook.entry_for(self, code: Str) -> Entry<Value> {
+  from self
+
+  at = @values.position(code) else panic("only a stored code has an entry")
+  Entry { code: @values.key_at(at), value: @values.value_at(at) }
 }
 
 // Sorts texts that are in the alphabet, and of which none begins another.
 fn CodeBook.in_order(self, texts: Set<Text>) -> List<Text> {
-  var keyed = texts.map(text => (@tree.alphabet.sort_key(text), copy text))
+  proved require every text in texts { @is_well_formed(text) }
+  proved require is_prefix_free(texts)
+  claim every text: Text { result.has(text) == texts.has(text) }
+  claim every j in 0..result.size {
+    every i in 0..j { @comes_before(result[i], result[j]) }
+  }
+
+  var keyed = List<(List<Size>, Text)>()
+  for text in texts { keyed.push((@tree.alphabet.sort_key(text), text)) }
+
+  prove keyed.all_distinct(((_, text)) => text)
+  proof keys_can_be_sorted(keyed)
   keyed.sort_with((a, b) => a.0 < b.0)
+  proof sorted_keys_order_their_texts(self, keyed, texts)
   keyed.map(((_, text)) => text)
+}
+
+spec fn is_prefix_free(texts: Set<Text>) -> Bool {
+  every a in texts {
+    every b in texts {
+      if b.starts_with(a) { a == b }
+    }
+  }
 }
 
 pub spec fn CodeBook.could_suggest(self, code: Str, prefix: Str, length: Int) -> Bool {

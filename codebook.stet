@@ -74,11 +74,7 @@ pub type CodeBook<Value: Owned> { tree: Tree, values: Map<Text, Value>, reserved
   claim every code, _ in @values {
     every prefix in @reserved { not swallows(code, prefix) }
   }
-  claim every a in @reserved {
-    every b in @reserved {
-      if b.starts_with(a) { a == b }
-    }
-  }
+  claim is_prefix_free(@reserved)
   claim every pub method except [get, reserve, release, renumber] {
     identical(@reserved, old @reserved)
   }
@@ -159,9 +155,17 @@ pub fn CodeBook.refusal(self, code: Str) -> Refusal? {
   // A stream couldn't show how many empty codes it held.
   if code.is_empty() { return :empty }
   if @tree.alphabet.first_unknown(code) is some(symbol) { return :unknown_symbol(symbol) }
+  proof tree_agrees(self, code)
+  proof freedom_agrees(self, code)
   match try @tree.find_obstacle(code) {
-    :code(stored) => :clash(stored)
-    :reserved(prefix) => :swallows(prefix)
+    :code(stored) => {
+      proof tree_agrees(self, stored)
+      :clash(stored)
+    }
+    :reserved(prefix) => {
+      proof tree_agrees(self, prefix)
+      :swallows(prefix)
+    }
   }
 }
 
@@ -178,6 +182,7 @@ pub fn CodeBook.insert(edit self, code: Str, take value: Value) fails Refusal {
   }
 
   if @refusal(code) is some(reason) { fail reason }
+  proof tree_agrees(self, code)
   @tree.add(code)
   @values[code] = value
 }
@@ -229,6 +234,7 @@ pub fn CodeBook.lengthen(edit self, code: Str, suffix: Str) -> ignorable Text fa
   proof words.words_join(code, suffix, longer)
   proof tree_agrees(old self, longer)
   proof tree.codes_are_in_the_alphabet(@tree, word_of(code))
+  prove every prefix in @reserved { not swallows(longer, prefix) }
   @tree.add(longer)
 
   // The shorter code is the only one that the tree has lost.
@@ -247,7 +253,7 @@ pub fn CodeBook.free_count(self, length: Size) -> big.Nat {
   claim terminates
   claim result.value() == @free_words(length).size
 
-  proof free_words_agree(self, length)
+  proof block_counts_agree(self, word_of(""), length)
   @tree.free_count_in("", length)
 }
 
@@ -266,7 +272,7 @@ pub fn CodeBook.suggest(self, length: Size) -> Text? {
     }
   }
 
-  proof candidates_agree(self, length)
+  proof candidates_agree(self, "", length)
   @tree.suggest_in("", length)
 }
 
@@ -472,6 +478,6 @@ pub proof fn free_words_are_the_free_codes<Value: Owned>(
   claim book.free_words(length).count_of(word_of(code))
     == Int(code.char_count() == length and book.is_free(code))
 
-  tree_agrees(book, code)
+  freedom_agrees(book, code)
   words.each_word_is_listed_once(book.symbols(), length, word_of(code))
 }

@@ -24,10 +24,10 @@ pub fn CodeBook.renumber(edit self, from: Str, to: Str) -> ignorable Size fails 
   if @tree.alphabet.first_unknown(to) is some(symbol) { fail :unknown_symbol(symbol) }
   if to.is_empty() and (@has(from) or @reserved.has(from)) { fail :empty }
 
-  codes = @tree.codes_in(from)
+  codes = @codes_in(from)
   if from == to { return codes.size }
 
-  var prefixes = @tree.reserved_below(from)
+  var prefixes = @reserved_swallowed_by(from)
   if @reserved.has(from) { prefixes.add(from) }
   if @code_in_the_way(codes, prefixes, from, to) is some(code) { fail :stored(code) }
   if @reserved_in_the_way(codes, prefixes, from, to) is some(prefix) { fail :reserved(prefix) }
@@ -76,7 +76,7 @@ fn CodeBook.reserved_in_the_way(
   to: Str,
 ) -> Text? {
   for code in codes {
-    if first_outside(@tree.reserved_below(renumbered(code, from, to)), from) is some(other) {
+    if first_outside(@reserved_swallowed_by(renumbered(code, from, to)), from) is some(other) {
       return other
     }
   }
@@ -92,7 +92,7 @@ fn CodeBook.reserved_in_the_way(
 
 fn CodeBook.codes_that_clash(self, text: Str) -> Set<Text> {
   if @code_that_swallows(text) is some(stored) { return Set.of([stored]) }
-  @tree.codes_in(text)
+  @codes_in(text)
 }
 
 fn first_outside(texts: Set<Text>, prefix: Str) -> Text? {

@@ -27,6 +27,10 @@ pub fn CodeBook.reserved_prefixes(self) -> List<Text> {
     every i in 0..j { @comes_before(result[i], result[j]) }
   }
 
+  prove every prefix in @reserved { @is_well_formed(prefix) } by {
+    tree.reserved_are_in_the_alphabet(@tree, word_of(prefix))
+  }
+
   @in_order(@reserved)
 }
 
@@ -49,8 +53,13 @@ pub fn CodeBook.reserve(edit self, prefix: Str) fails ReserveError {
   if @tree.alphabet.first_unknown(prefix) is some(symbol) { fail :unknown_symbol(symbol) }
   if @code_that_swallows(prefix) is some(stored) { fail :swallowed_by(stored) }
   overlapping = @reserved_that_overlap(prefix)
-  if not overlapping.is_empty() { fail :overlaps(overlapping.key_at(0)) }
+  if not overlapping.is_empty() {
+    other = overlapping.key_at(0)
+    prove overlapping.has(other) and @is_reserved(other) and clashes(other, prefix)
+    fail :overlaps(other)
+  }
 
+  proof tree_agrees(self, prefix)
   @tree.reserve(prefix)
   @reserved.add(prefix)
 }
@@ -67,18 +76,41 @@ pub fn CodeBook.release(edit self, prefix: Str) -> ignorable Bool {
   }
 
   if not @reserved.has(prefix) { return false }
+  proof tree_agrees(self, prefix)
   @tree.release(prefix)
   @reserved.swap_remove(prefix)
 }
 
 fn CodeBook.code_that_swallows(self, prefix: Str) -> Text? {
+  claim if result is some(stored) { @has(stored) and swallows(stored, prefix) }
+  claim every stored, _ in @values {
+    if swallows(stored, prefix) { result == stored }
+  }
+
   :found(entry) = @recognize(prefix) else return none
   if entry.code == prefix { none } else { entry.code }
 }
 
 fn CodeBook.reserved_that_overlap(self, prefix: Str) -> Set<Text> {
-  if @tree.reserved_above(prefix) is some(above) { return Set.of([above]) }
-  @tree.reserved_below(prefix)
+  claim every other: Text {
+    result.has(other) == (@is_reserved(other) and clashes(other, prefix))
+  }
+
+  proof tree_agrees(self, prefix)
+  above = @tree.reserved_above(prefix) else return @reserved_swallowed_by(prefix)
+  proof tree_agrees(self, above)
+  Set.of([above])
+}
+
+fn CodeBook.reserved_swallowed_by(self, code: Str) -> Set<Text> {
+  claim every prefix: Text {
+    result.has(prefix) == (@is_reserved(prefix) and swallows(code, prefix))
+  } by {
+    tree_agrees(self, prefix)
+    tree_agrees(self, code)
+  }
+
+  @tree.reserved_below(code)
 }
 
 pub spec fn CodeBook.can_reserve(self, prefix: Str) -> Bool {

@@ -19,18 +19,19 @@ proof fn keys_order_their_codes<Value: Owned>(
   b: Str,
   b_key: List<Size>,
 ) {
-  require book.has(a), book.has(b), a != b
+  require a.size <= Size.max_items(), b.size <= Size.max_items(), not clashes(a, b)
   require book.tree.alphabet.spells(a_key, word_of(a)), book.tree.alphabet.spells(b_key, word_of(b))
   require not (b_key < a_key)
   claim book.comes_before(a, b)
 
-  tree_agrees(book, a)
+  words.words_begin_alike(a, b)
+  words.words_begin_alike(b, a)
   at = first_difference(word_of(a), word_of(b))
   prove a_key[..at] == b_key[..at] and a_key[at] != b_key[at]
   prove a_key[at] < b_key[at]
 }
 
-proof fn keys_can_be_sorted<Value: Owned>(keyed: [(List<Size>, Entry<Value>)]) {
+proof fn keys_can_be_sorted<Item: Exact>(keyed: [(List<Size>, Item)]) {
   claim is_strict_weak_order(keyed, (a, b) => a.0 < b.0)
 }
 
@@ -47,5 +48,23 @@ proof fn sorted_keys_order_their_codes<Value: Owned>(
     every i in 0..j { book.comes_before(keyed[i].1.code, keyed[j].1.code) }
   } by {
     keys_order_their_codes(book, keyed[i].1.code, keyed[i].0, keyed[j].1.code, keyed[j].0)
+  }
+}
+
+proof fn sorted_keys_order_their_texts<Value: Owned>(
+  book: CodeBook<Value>,
+  keyed: [(List<Size>, Text)],
+  texts: Set<Text>,
+) {
+  require is_prefix_free(texts)
+  require every (key, text) in keyed {
+    texts.has(text) and book.tree.alphabet.spells(key, word_of(text))
+  }
+
+  require keyed.all_distinct(((_, text)) => text), keyed.sorted((a, b) => a.0 < b.0)
+  claim every j in 0..keyed.size {
+    every i in 0..j { book.comes_before(keyed[i].1, keyed[j].1) }
+  } by {
+    keys_order_their_codes(book, keyed[i].1, keyed[i].0, keyed[j].1, keyed[j].0)
   }
 }

@@ -8,6 +8,7 @@
 // The nodes are in one list, and nothing recurses, so a code can be of any length.
 
 part indexing, reserving, walking, proofs/shape, proofs/counting, proofs/suggesting
+part proofs/code_counts, proofs/indexes, proofs/reserved
 
 import big { Nat }
 import ./alphabet { Alphabet }
@@ -47,6 +48,10 @@ fn Node.reserves(self, symbol: Char) -> Bool {
   @reserved is some(symbols) and symbols.value.has(symbol)
 }
 
+spec fn Node.keeps(self, prefix: [Char]) -> Bool {
+  prefix.size == @word.size + 1 and @word.is_prefix_of(prefix) and @reserves(prefix[@word.size])
+}
+
 fn Node.opening_count(self, alphabet: Alphabet) -> Int {
   if @is_code() { 0 } else { alphabet.symbols.size - @children.size }
 }
@@ -64,6 +69,10 @@ spec fn Node.tracks_unused(self, symbols: [Char]) -> Bool {
     }
 }
 
+spec fn Node.fits(self, alphabet: Alphabet) -> Bool {
+  @tracks_unused(alphabet.symbols) and @children.size <= alphabet.symbols.size
+}
+
 // Returns the first symbol of the alphabet that the node doesn't use.
 fn Node.first_unused(self, alphabet: Alphabet) -> Char? {
   proved require @tracks_unused(alphabet.symbols)
@@ -77,12 +86,12 @@ fn Node.first_unused(self, alphabet: Alphabet) -> Char? {
 }
 
 // The frontier never moves back, so it only passes each symbol once.
-fn Node.mark_used(edit self, symbol: Char, alphabet: Alphabet) {
+inline fn Node.mark_used(edit self, symbol: Char, alphabet: Alphabet) {
   if edit @reopened is some(ranks) { ranks.value.remove(alphabet.rank_of(symbol)) }
   while alphabet.symbols.get(@frontier) is some(next) and @uses(next) { @frontier += 1 }
 }
 
-fn Node.mark_unused(edit self, symbol: Char, alphabet: Alphabet) {
+inline fn Node.mark_unused(edit self, symbol: Char, alphabet: Alphabet) {
   rank = alphabet.rank_of(symbol)
   if rank < @frontier {
     var ranks = @reopened.take() else Box.of(RankSet.new())
@@ -156,26 +165,47 @@ pub type Tree {
   claim every j in 0..@spare.size {
     every i in 0..j { @spare[i] != @spare[j] }
   }
-  claim every node in @nodes { node.tracks_unused(@alphabet.symbols) }
-  // No index of openings is ever out of date.
-  claim @indexes.has(root)
-  claim every top, openings in @indexes { @is_in_use(top) and @is_indexed_by(top, openings) }
-
-spec fn Tree.is_indexed_by(self, top: Int, openings: Openings) -> Bool {
-  every depth: Size {
-    every id: NodeId {
-      openings.count_at(depth, id)
-        == if @is_under(id, top) and @nodes[id].depth == depth {
-          @nodes[id].opening_count(@alphabet)
-        } else {
-          0
-        }
+  claim every node in @nodes { node.fits(@alphabet) }
+  // Reserved blocks don't overlap, and each node knows whether it's in one.
+  claim every id, node in @nodes {
+    if node.reserved is some(symbols) {
+      @is_in_use(id)
+        and node.depth < Size.max_items()
+        and not node.is_in_reserved_block
+        and not symbols.value.is_empty()
     }
   }
+  claim every node in @nodes {
+    every symbol: Char {
+      if node.reserves(symbol) { @alphabet.symbols.has(symbol) }
+    }
+  }
+  claim every node in @nodes {
+    node.is_in_reserved_block
+      == (node.link is some(link)
+        and (@nodes[link.parent].is_in_reserved_block or @nodes[link.parent].reserves(link.symbol)))
+  }
+  // No count of codes or index of openings is ever out of date.
+  claim @code_counts.size == @nodes.size
+  claim every id, node in @nodes {
+    if @is_in_use(id) {
+      @code_counts[id] == codes_before(@nodes, @nodes.size, node.word)
+    }
+  }
+  claim @indexes.has(root) and every top, _ in @indexes { @is_in_use(top) }
+  claim every top, openings in @indexes { is_index_of(openings, @nodes, top, @alphabet) }
+
+spec fn Tree.is_in_use(self, id: Int) -> Bool { is_used_in(@nodes, id) }
+
+spec fn is_used_in(nodes: [Node], id: Int) -> Bool {
+  0 <= id < nodes.size and (id == root or nodes[id].depth > 0)
 }
 
-spec fn Tree.is_in_use(self, id: Int) -> Bool {
-  0 <= id < @nodes.size and (id == root or @nodes[id].depth > 0)
+// The node is the top one, or is somewhere below it.
+spec fn Tree.is_under(self, id: Int, top: Int) -> Bool { lies_under(@nodes, id, top) }
+
+spec fn lies_under(nodes: [Node], id: Int, top: Int) -> Bool {
+  is_used_in(nodes, id) and is_used_in(nodes, top) and nodes[top].word.is_prefix_of(nodes[id].word)
 }
 
 pub spec fn Tree.has_code(self, word: [Char]) -> Bool {
@@ -183,9 +213,11 @@ pub spec fn Tree.has_code(self, word: [Char]) -> Bool {
 }
 
 pub spec fn Tree.has_reserved(self, word: [Char]) -> Bool {
-  word.size > 0 and any node in @nodes {
-    node.word == word[..word.size - 1] and node.reserves(word[word.size - 1])
-  }
+  any node in @nodes { node.keeps(word) }
+}
+
+pub spec fn Tree.reserves_as(self, other: Tree) -> Bool {
+  every word: List<Char> { @has_reserved(word) == other.has_reserved(word) }
 }
 
 // This doesn't ask whether the word is in the alphabet.
@@ -196,9 +228,24 @@ pub spec fn Tree.is_free(self, word: [Char]) -> Bool {
   }
 }
 
-// The word could be suggested for this length.
+// The word could be stored, and has this length.
 pub spec fn Tree.is_candidate(self, word: [Char], length: Int) -> Bool {
   word.size == length and @is_free(word) and every symbol in word { @alphabet.symbols.has(symbol) }
+}
+
+// The word could be suggested in the block that begins with `start`.
+pub spec fn Tree.could_suggest(self, word: [Char], start: [Char], length: Int) -> Bool {
+  @is_candidate(word, length) and start.is_prefix_of(word) and every prefix: List<Char> {
+    if @has_reserved(prefix) and prefix.is_prefix_of(word) { prefix.size <= start.size }
+  }
+}
+
+pub spec fn Tree.free_words_in(self, start: [Char], length: Int) -> Int {
+  all_words(@alphabet.symbols, length).count(word => @is_free_in(start, word))
+}
+
+pub spec fn Tree.is_free_in(self, start: [Char], word: [Char]) -> Bool {
+  start.is_prefix_of(word) and @is_free(word)
 }
 
 pub spec fn Tree.free_words(self, length: Int) -> [List<Char>] {
@@ -220,7 +267,7 @@ spec fn Tree.stops_at(self, word: [Char], id: Int) -> Bool {
 
 pub fn Tree.new(take alphabet: Alphabet) -> Tree {
   claim result.alphabet.symbols == (old alphabet).symbols
-  claim every word: List<Char> { not result.has_code(word) }
+  claim every word: List<Char> { not result.has_code(word) and not result.has_reserved(word) }
 
   var openings = Openings.new()
   openings.set(0, root, alphabet.symbols.size, true)
@@ -256,6 +303,7 @@ pub fn Tree.find_obstacle(self, text: Str) -> Obstacle? {
   if not @nodes[stop].is_code() and @nodes[stop].depth < text.char_count() { return none }
 
   leaf = @leaf_under(stop)
+  proof codes_that_clash_are_counted(self, word, stop)
   var symbols = @symbols_of(leaf)
   reserved = @nodes[leaf].reserved else return :code(words.text_of(symbols))
   symbols.push(reserved.value.key_at(0))
@@ -285,16 +333,8 @@ pub fn Tree.start_of(self, text: Str) -> Start {
   }
 
   id = @follow(text)
-  proof {
-    only_the_stop_can_begin(self, input, id)
-    free_past_an_opening(self, input, id)
-    if not @nodes[id].children.is_empty() { leads_to_a_code(self, id) }
-    prove every other, each_node in @nodes {
-      if each_node.is_code() { not @nodes[root].children.is_empty() }
-    } by {
-      has_a_child_toward(self, root, other)
-    }
-  }
+  proof only_the_stop_can_begin(self, input, id)
+  proof codes_that_clash_are_counted(self, input, id)
 
   node = @nodes[id]
   if node.is_code() { return :code(node.depth) }
@@ -305,63 +345,87 @@ pub fn Tree.start_of(self, text: Str) -> Start {
 
 // Returns how many free words of this length begin with a prefix that's in the alphabet.
 pub fn Tree.free_count_in(self, prefix: Str, length: Size) -> Nat {
-  claim result.value() == @free_words(length).count(word => word_of(prefix).is_prefix_of(word))
+  spec start = word_of(prefix)
+
+  proved require every symbol in start { @alphabet.symbols.has(symbol) }
+  claim result.value() == @free_words_in(start, length)
 
   top = @follow(prefix)
   prefix_length = prefix.char_count()
-  symbol_count = @alphabet.symbols.size
+  proof count_without_a_node(self, start, top, length)
   if @nodes[top].is_code() or length < prefix_length { return Nat.zero() }
 
   // The prefix has left the tree through an opening, so all of its block is free.
   if @nodes[top].depth < prefix_length {
-    return Nat.from_u64(u64(symbol_count)).pow(length - prefix_length)
+    return Nat.from_u64(u64(@alphabet.symbols.size)).pow(length - prefix_length)
   }
 
-  @with_openings(top, openings => openings.count_codes(length, symbol_count))
+  @count_under(top, length)
 }
 
 // A new code uses up one free code of each length from its opening's to its own, and the same
 // number of longer ones wherever it goes. So the deepest opening that fits is best at every length.
+// The prefix has to be in the alphabet, and unless it's empty, `index_block` has to have seen it.
 pub fn Tree.suggest_in(self, prefix: Str, length: Size) -> Text? {
   spec start = word_of(prefix)
 
-  claim if result is some(code) {
-    @is_candidate(word_of(code), length) and start.is_prefix_of(word_of(code))
-  }
-
+  proved require @is_indexed(start) and every symbol in start { @alphabet.symbols.has(symbol) }
+  claim if result is some(code) { @could_suggest(word_of(code), start, length) }
   claim every rival: List<Char> {
-    if @is_candidate(rival, length) and start.is_prefix_of(rival) {
+    if @could_suggest(rival, start, length) {
       result is some(code) and every other_length: Size {
         @count_left(rival, other_length) <= @count_left(word_of(code), other_length)
       }
     }
   }
 
-  top = @follow(prefix)
-  prefix_length = prefix.char_count()
-  if @nodes[top].is_code() or length < prefix_length { return none }
-
-  var symbols = if @nodes[top].depth < prefix_length {
-    prefix.char_list()  // It has left the tree through an opening already.
-  } else {
-    @through_opening(try @with_openings(top, openings => openings.deepest_node(length)))
-  }
-
+  var symbols = try @best_opening(prefix, length)
+  spec stem = symbols
   symbols.grow_to(length, @alphabet.symbols[0])
+  proof any_ending_is_as_good(self, start, stem, symbols)
   words.text_of(symbols)
 }
 
-// Returns the symbols that lead to a node, and on through its first unused symbol.
-fn Tree.through_opening(self, id: NodeId) -> List<Char> {
+// Returns the symbols that a suggestion has to begin with, which lead out of the tree.
+fn Tree.best_opening(self, prefix: Str, length: Size) -> List<Char>? {
+  spec start = word_of(prefix)
+
+  proved require @is_indexed(start) and every symbol in start { @alphabet.symbols.has(symbol) }
+  claim if result is some(stem) {
+    stem.size <= length and @could_suggest(stem, start, stem.size)
+  }
+
+  claim every rival: List<Char> {
+    if @could_suggest(rival, start, length) {
+      result is some(stem) and @nodes[@stop_of(rival)].depth <= @nodes[@stop_of(stem)].depth
+    }
+  }
+
+  top = @follow(prefix)
+  prefix_length = prefix.char_count()
+  proof free_past_an_opening(self, start, top)
+  proof a_block_without_a_node_stops_alike(self, start, top)
+  if @nodes[top].is_code() or length < prefix_length { return none }
+  if @nodes[top].depth < prefix_length { return prefix.char_list() }
+
+  prove every rival: List<Char> {
+    if @could_suggest(rival, start, length) {
+      @offers(top, @stop_of(rival)) and @nodes[@stop_of(rival)].depth < length
+    }
+  } by {
+    a_suggestion_uses_an_offer(self, top, rival)
+  }
+
+  id = try @deepest_offer(top, length)
+  symbol = @nodes[id].first_unused(@alphabet) else panic("an offered node has an unused symbol")
+  proof an_offer_can_be_suggested(self, top, id, symbol)
   var symbols = @symbols_of(id)
-  symbols.push(
-    @nodes[id].first_unused(@alphabet) else panic("an offered node has an unused symbol")
-  )
+  symbols.push(symbol)
   symbols
 }
 
-// Adds a code that's in the alphabet, and doesn't begin another. If a code begins it, that one is
-// no longer a leaf, and so is replaced.
+// Adds a code that's in the alphabet, and doesn't begin another or swallow a reserved block. If a
+// code begins it, that one is no longer a leaf, and so is replaced.
 pub fn Tree.add(edit self, code: Str) {
   spec added = word_of(code)
 
@@ -371,7 +435,11 @@ pub fn Tree.add(edit self, code: Str) {
     if @has_code(word) { not added.is_prefix_of(word) }
   }
 
-  claim identical(@alphabet, old @alphabet)
+  proved require every word: List<Char> {
+    if @has_reserved(word) { not words.swallows(added, word) }
+  }
+
+  claim identical(@alphabet, old @alphabet) and @reserves_as(old self)
   claim every word: List<Char> {
     @has_code(word)
       == (word == added or ((old self).has_code(word) and not word.is_prefix_of(added)))
@@ -380,12 +448,14 @@ pub fn Tree.add(edit self, code: Str) {
   var id = @follow(code)
   spec stem = @nodes[id].word
   proof only_the_stop_can_begin(self, added, id)
-  proof if stem.size > 0 { leads_to_a_code(self, id) }
+  proof free_past_an_opening(self, added, id)
+  proof free_words_have_no_obstacle(self, added)
 
   blocks = @blocks_around(id)
   symbols = code.char_list()
   for at in @nodes[id].depth..symbols.size {
     invariant @stops_at(added, id) and @nodes[id].word == added[..at]
+    invariant @are_around(blocks, id) and @reserves_as(old self)
     invariant every word: List<Char> {
       @has_code(word)
         == if at == stem.size {
@@ -404,7 +474,7 @@ pub fn Tree.remove(edit self, code: Str) {
   spec removed = word_of(code)
 
   proved require @has_code(removed)
-  claim identical(@alphabet, old @alphabet)
+  claim identical(@alphabet, old @alphabet) and @reserves_as(old self)
   claim every word: List<Char> {
     @has_code(word) == ((old self).has_code(word) and word != removed)
   }
@@ -415,6 +485,7 @@ pub fn Tree.remove(edit self, code: Str) {
   blocks = @blocks_around(id)
   while @nodes[id].is_code() {
     invariant @is_in_use(id) and @nodes[id].word.is_prefix_of(removed)
+    invariant @are_around(blocks, id) and @reserves_as(old self)
     invariant every word: List<Char> {
       @has_code(word)
         == if word == @nodes[id].word {
@@ -464,7 +535,9 @@ fn Tree.symbols_of(self, id: NodeId) -> List<Char> {
 fn Tree.add_leaf(edit self, parent: NodeId, symbol: Char, blocks: [NodeId]) -> NodeId {
   proved require @is_in_use(parent) and not @nodes[parent].children.has(symbol)
   proved require @alphabet.symbols.has(symbol) and @nodes[parent].depth < Size.max_items()
-  claim identical(@alphabet, old @alphabet)
+  proved require @are_around(blocks, parent)
+  claim @are_around(blocks, result)
+  claim identical(@alphabet, old @alphabet) and @reserves_as(old self)
   claim @is_in_use(result) and @nodes[result].is_code()
   claim @nodes[result].word == (old @nodes)[parent].word + [symbol]
   claim every word: List<Char> {
@@ -474,6 +547,7 @@ fn Tree.add_leaf(edit self, parent: NodeId, symbol: Char, blocks: [NodeId]) -> N
   }
 
   proof children_are_symbols(self, parent)
+  proof nothing_lies_past_an_opening(self, @nodes[parent].word + [symbol], parent)
   leaf = Node {
     link: Link { parent, symbol },
     depth: @nodes[parent].depth + 1,
@@ -481,20 +555,45 @@ fn Tree.add_leaf(edit self, parent: NodeId, symbol: Char, blocks: [NodeId]) -> N
     word: proof_only(@nodes[parent].word + [symbol]),
   }
 
-  id = @spare.pop() else @nodes.size
   if not @nodes[parent].is_code() { count_code(edit @code_counts, @nodes, parent, 1) }
+  id = @spare.pop() else @nodes.size
   if id == @nodes.size { @nodes.push(leaf) } else { @nodes[id] = leaf }
   @code_counts.grow_to(@nodes.size, 0)
   @code_counts[id] = 1
   @nodes[parent].add_child(symbol, id, @alphabet)
   reindex(edit @indexes, blocks, @nodes, parent, @alphabet)
+
+  prove is_local_change(old @nodes, @nodes, parent, id)
+  prove every top, openings in @indexes { is_index_of(openings, @nodes, top, @alphabet) } by {
+    an_index_follows_a_local_change(
+      (old @indexes)[top],
+      openings,
+      old @nodes,
+      @nodes,
+      top,
+      parent,
+      id,
+      @alphabet,
+    )
+  }
+
+  prove has_same_codes_except(old @nodes, @nodes, parent, id)
+  prove every other, node in @nodes {
+    if is_used_in(@nodes, other) {
+      @code_counts[other] == codes_before(@nodes, @nodes.size, node.word)
+    }
+  } by {
+    recount(old @nodes, @nodes, parent, id, @nodes.size, node.word)
+  }
+
   id
 }
 
 // Returns the leaf's parent.
 fn Tree.remove_leaf(edit self, id: NodeId, blocks: [NodeId]) -> NodeId {
-  proved require id < @nodes.size and @nodes[id].is_code()
-  claim identical(@alphabet, old @alphabet)
+  proved require id < @nodes.size and @nodes[id].is_code() and @are_around(blocks, id)
+  claim @are_around(blocks, result)
+  claim identical(@alphabet, old @alphabet) and @reserves_as(old self)
   claim @is_in_use(result) and @nodes[result].depth < (old @nodes)[id].depth
   claim @nodes[result].word.is_prefix_of((old @nodes)[id].word)
   claim every word: List<Char> {
@@ -507,21 +606,87 @@ fn Tree.remove_leaf(edit self, id: NodeId, blocks: [NodeId]) -> NodeId {
   }
 
   Link { parent, symbol } = @nodes[id].link else panic("the root is never removed")
+  prove every top, _ in @indexes { top == id or @is_under(id, top) == @is_under(parent, top) }
   @nodes[id] = Node {}
   @spare.push(id)
   @indexes.swap_remove(id)
   @nodes[parent].remove_child(symbol, @alphabet)
   if not @nodes[parent].is_code() { count_code(edit @code_counts, @nodes, parent, -1) }
   reindex(edit @indexes, blocks, @nodes, parent, @alphabet)
+
+  prove is_local_change(old @nodes, @nodes, parent, id)
+  prove every top, openings in @indexes { is_index_of(openings, @nodes, top, @alphabet) } by {
+    an_index_follows_a_local_change(
+      (old @indexes)[top],
+      openings,
+      old @nodes,
+      @nodes,
+      top,
+      parent,
+      id,
+      @alphabet,
+    )
+  }
+
+  prove has_same_codes_except(old @nodes, @nodes, parent, id)
+  prove every other, node in @nodes {
+    if is_used_in(@nodes, other) {
+      @code_counts[other] == codes_before(@nodes, @nodes.size, node.word)
+    }
+  } by {
+    recount(old @nodes, @nodes, parent, id, @nodes.size, node.word)
+  }
+
   parent
 }
 
 // Adds a code to the counts of a node and of all those above it, or takes one away.
 fn count_code(edit code_counts: List<Size>, nodes: [Node], id: NodeId, change: Int) {
+  proved require is_used_in(nodes, id) and is_linked(nodes) and code_counts.size == nodes.size
+  proved require -1 <= change <= 1 and every top in 0..nodes.size {
+    if lies_under(nodes, id, top) { -change <= code_counts[top] <= nodes.size }
+  }
+
+  claim code_counts.size == nodes.size
+  claim every top, count in code_counts {
+    count == (old code_counts)[top] + if lies_under(nodes, id, top) { change } else { 0 }
+  }
+
   var at = id
   code_counts[at] += change
   while nodes[at].link is some(link) {
+    invariant lies_under(nodes, id, at) and code_counts.size == nodes.size
+    invariant every top, count in code_counts {
+      count
+        == (old code_counts)[top]
+          + if lies_under(nodes, id, top) and nodes[top].depth >= nodes[at].depth {
+            change
+          } else {
+            0
+          }
+    }
+
+    decreases nodes[at].depth
+
     at = link.parent
     code_counts[at] += change
   }
+}
+
+// The links up from a node pass through every node whose word begins its own.
+spec fn is_linked(nodes: [Node]) -> Bool {
+  (every node in nodes {
+    node.depth == node.word.size and match node.link {
+      some(link) =>
+        is_used_in(nodes, link.parent) and node.word == nodes[link.parent].word + [link.symbol]
+      none => node.depth == 0
+    }
+  })
+    and every a in 0..nodes.size {
+      every b in 0..nodes.size {
+        if is_used_in(nodes, a) and is_used_in(nodes, b) and nodes[a].word == nodes[b].word {
+          a == b
+        }
+      }
+    }
 }

@@ -21,6 +21,9 @@ pub spec fn word_of(text: Str) -> [Char] {
 
 pub fn text_of(word: [Char]) -> Text {
   claim word_of(result) == word
+  claim every other: Text { (word_of(other) == word) == (other == result) } by {
+    words_decide(other, result)
+  }
 
   text = Text.from_chars(word)
   text
@@ -98,6 +101,15 @@ pub proof fn sum_of_one<T: Exact>(items: [T], only: T, term: fn(T) -> Int) {
   require items.count_of(only) <= 1,
     every item in items { identical(item, only) or term(item) == 0 }
   claim items.sum(term) == if items.count_of(only) == 1 { term(only) } else { 0 }
+}
+
+pub proof fn all_words_are_in_the_alphabet(symbols: [Char], length: Int) {
+  decreases length
+  claim every word in all_words(symbols, length) {
+    every symbol in word { symbols.has(symbol) }
+  }
+
+  if length > 0 { all_words_are_in_the_alphabet(symbols, length - 1) }
 }
 
 pub proof fn each_word_is_listed_once(symbols: [Char], length: Int, word: [Char]) {

@@ -55,10 +55,17 @@ spec fn Tree.leaf_below(self, id: Int) -> Int {
   if children.is_empty() { id } else { @leaf_below(children[children.key_at(0)]) }
 }
 
-proof fn leads_to_a_code(tree: Tree, id: Int) {
-  require tree.is_in_use(id), id != root or not tree.nodes[id].children.is_empty()
-  claim tree.nodes[tree.leaf_below(id)].is_code()
-  claim tree.has_code(tree.nodes[tree.leaf_below(id)].word)
+proof fn nothing_lies_past_an_opening(tree: Tree, word: [Char], stop: Int) {
+  require tree.stops_at(word, stop)
+  claim if tree.nodes[stop].depth < word.size {
+    every node in tree.nodes { not word.is_prefix_of(node.word) }
+  }
+
+  prove every id, node in tree.nodes {
+    if tree.nodes[stop].depth < word.size and word.is_prefix_of(node.word) { false }
+  } by {
+    has_a_child_toward(tree, stop, id)
+  }
 }
 
 // A code that clashes with a word is where that word stops, or else is below the whole word.
@@ -103,7 +110,46 @@ proof fn free_past_an_opening(tree: Tree, word: [Char], stop: Int) {
     clash_is_at_the_stop(tree, word, stop, id)
   }
 
-  if stop != root { leads_to_a_code(tree, stop) }
+  nothing_lies_past_an_opening(tree, word, stop)
+
+  // Every leaf but the root is a code or keeps a reserved prefix.
+  prove tree.is_in_use(tree.leaf_below(stop))
+}
+
+proof fn codes_that_clash_are_counted(tree: Tree, word: [Char], stop: Int) {
+  spec node = tree.nodes[stop]
+
+  require tree.stops_at(word, stop)
+
+  claim every code: List<Char> {
+    if tree.has_code(code) and clash(code, word) {
+      tree.code_counts[stop] > 0 and (node.is_code() or node.word == word)
+    }
+  }
+
+  claim if tree.code_counts[stop] > 0 {
+    any code: List<Char> { tree.has_code(code) and node.word.is_prefix_of(code) }
+  }
+
+  prove every id, other in tree.nodes {
+    if other.is_code() and clash(other.word, word) {
+      has_code_at(tree.nodes, id, node.word) and (node.is_code() or node.word == word)
+    }
+  } by {
+    clash_is_at_the_stop(tree, word, stop, id)
+  }
+}
+
+// A word only stops at one node.
+proof fn the_stop_is_unique(tree: Tree, word: [Char], stop: Int) {
+  require tree.stops_at(word, stop)
+  claim tree.stop_of(word) == stop
+
+  if tree.nodes[stop].depth <= tree.nodes[tree.stop_of(word)].depth {
+    has_a_child_toward(tree, stop, tree.stop_of(word))
+  } else {
+    has_a_child_toward(tree, tree.stop_of(word), stop)
+  }
 }
 
 proof fn nodes_are_in_the_alphabet(tree: Tree, id: Int) {

@@ -2,15 +2,73 @@
 
 part of tree
 
-// A word in the alphabet can only be free if it stops at a node that has an opening.
-proof fn free_word_uses_an_opening(tree: Tree, word: [Char]) {
-  require tree.is_candidate(word, word.size)
-  claim tree.nodes[tree.stop_of(word)].depth < word.size
-  claim tree.indexes[root].count_at(tree.nodes[tree.stop_of(word)].depth, tree.stop_of(word)) > 0
+// A word can only be suggested in a block if it stops at a node that the block offers.
+proof fn a_suggestion_uses_an_offer(tree: Tree, top: Int, word: [Char]) {
+  require tree.is_in_use(top), tree.could_suggest(word, tree.nodes[top].word, word.size)
+  claim tree.nodes[tree.stop_of(word)].depth < word.size and tree.offers(top, tree.stop_of(word))
 
   id = tree.stop_of(word)
+  node = tree.nodes[id]
   free_past_an_opening(tree, word, id)
-  children_are_symbols(tree, id)
+  if node.depth < tree.nodes[top].depth { has_a_child_toward(tree, id, top) }
+  prove tree.is_under(id, top)
+  the_flag_is_right(tree, top)
+  the_flag_is_right(tree, id)
+  prove node.is_in_reserved_block == tree.nodes[top].is_in_reserved_block
+  prove if node.reserves(word[node.depth]) { tree.has_reserved(word[..node.depth + 1]) }
+  prove not node.uses(word[node.depth])
+}
+
+proof fn an_offer_can_be_suggested(tree: Tree, top: Int, id: Int, symbol: Char) {
+  spec stem = tree.nodes[id].word + [symbol]
+
+  require tree.offers(top, id), tree.alphabet.symbols.has(symbol), not tree.nodes[id].uses(symbol)
+
+  claim tree.could_suggest(stem, tree.nodes[top].word, stem.size) and tree.stop_of(stem) == id
+
+  the_stop_is_unique(tree, stem, id)
+  free_past_an_opening(tree, stem, id)
+  nodes_are_in_the_alphabet(tree, id)
+  reserved_past_the_stop(tree, stem, id)
+  the_flag_is_right(tree, id)
+
+  // A longer reserved prefix would lie inside the block that the top node is in.
+  prove every prefix: List<Char> {
+    if tree.has_reserved(prefix) and prefix.is_prefix_of(stem) {
+      prefix.size <= tree.nodes[top].depth
+    }
+  } by {
+    prove tree.nodes[top].is_in_reserved_block
+    if tree.find_keeper(prefix) is some(keeper) and prefix.size > tree.nodes[top].depth {
+      a_reserved_block_flags_its_nodes(tree, tree.keeper_of(top), keeper)
+    }
+  }
+}
+
+// Once a word has left the tree, it doesn't matter how it goes on.
+proof fn any_ending_is_as_good(tree: Tree, start: [Char], stem: [Char], word: [Char]) {
+  require tree.could_suggest(stem, start, stem.size), stem.is_prefix_of(word)
+  require every symbol in word { tree.alphabet.symbols.has(symbol) }
+  claim tree.could_suggest(word, start, word.size)
+  claim every rival: List<Char> {
+    if tree.is_candidate(rival, word.size)
+        and tree.nodes[tree.stop_of(rival)].depth <= tree.nodes[tree.stop_of(stem)].depth {
+      every length: Size {
+        tree.count_left(rival, length) <= tree.count_left(word, length)
+      }
+    }
+  } by {
+    prove every length: Size {
+      tree.count_left(rival, length) <= tree.count_left(word, length)
+    } by {
+      deeper_leaves_more(tree, word, tree.stop_of(stem), rival, length)
+    }
+  }
+
+  stop = tree.stop_of(stem)
+  free_past_an_opening(tree, stem, stop)
+  free_past_an_opening(tree, word, stop)
+  reserved_past_the_stop(tree, word, stop)
 }
 
 // How many free words of this length clash with a new code.

@@ -126,7 +126,7 @@ pub fn work_among_many_reserved_blocks(size: Size) {
   stem = "{book.symbols()[0]}"
   prefixes = book.symbols().map(symbol => "{stem}{symbol}{symbol}")
   for at in 0..size by 2 { book.reserve(prefixes[at]) }
-  for prefix in prefixes {
+  for _ in 0..size {
     _ = (book.refusal(stem), book.recognize(stem), book.free_count(3))
   }
 

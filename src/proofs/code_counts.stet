@@ -1,0 +1,62 @@
+// Why a node's count says whether a code lies below it.
+
+part of tree
+
+spec fn has_code_at(nodes: [Node], id: Int, prefix: [Char]) -> Bool {
+  0 <= id < nodes.size and nodes[id].is_code() and prefix.is_prefix_of(nodes[id].word)
+}
+
+// How many of the nodes before `end` are codes that begin with the prefix.
+spec fn codes_before(nodes: [Node], end: Int, prefix: [Char]) -> Int {
+  opaque
+
+  claim 0 <= result <= max(end, 0)
+  claim (result > 0) == any id in 0..end { has_code_at(nodes, id, prefix) }
+
+  if end <= 0 { return 0 }
+  codes_before(nodes, end - 1, prefix) + Int(has_code_at(nodes, end - 1, prefix))
+}
+
+// How a change to one node alters the number of codes that begin with the prefix.
+spec fn gain(before: [Node], after: [Node], id: Int, prefix: [Char]) -> Int {
+  Int(has_code_at(after, id, prefix)) - Int(has_code_at(before, id, prefix))
+}
+
+spec fn has_same_codes_except(before: [Node], after: [Node], a: Int, b: Int) -> Bool {
+  before.size <= after.size and every id, node in after {
+    id == a
+      or id == b
+      or (id < before.size
+        and node.is_code() == before[id].is_code()
+        and node.word == before[id].word)
+  }
+}
+
+proof fn recount(before: [Node], after: [Node], a: Int, b: Int, end: Int, prefix: [Char]) {
+  require has_same_codes_except(before, after, a, b), a != b, 0 <= end <= after.size
+  decreases end
+  claim codes_before(after, end, prefix)
+    == codes_before(before, min(end, before.size), prefix)
+      + (if a < end { gain(before, after, a, prefix) } else { 0 })
+      + (if b < end { gain(before, after, b, prefix) } else { 0 })
+
+  if end > 0 { recount(before, after, a, b, end - 1, prefix) }
+}
+
+proof fn a_counted_code_is_below(tree: Tree, id: Int) {
+  spec node = tree.nodes[id]
+
+  require tree.is_in_use(id)
+
+  claim if tree.code_counts[id] > 0 and not node.is_code() {
+    any _, child in node.children { tree.code_counts[child] > 0 }
+  }
+
+  if tree.nodes.find_where(other => other.is_code() and node.word.is_prefix_of(other.word))
+        is some(code)
+      and code != id {
+    has_a_child_toward(tree, id, code)
+    child = node.children[tree.nodes[code].word[node.depth]]
+    prove has_code_at(tree.nodes, code, tree.nodes[child].word)
+  }
+}
