@@ -17,6 +17,9 @@ RenumberError is Shown {
   }
 }
 
+// A code or a reserved prefix, before and after it's renumbered.
+type Move { before: Text, after: Text }
+
 // Puts `to` in place of `from` in every stored code and reserved prefix that begins with `from`,
 // and returns how many entries that block held. Either may be empty, or begin the other.
 pub fn CodeBook.renumber(edit self, from: Str, to: Str) -> ignorable Size fails RenumberError {
@@ -24,41 +27,45 @@ pub fn CodeBook.renumber(edit self, from: Str, to: Str) -> ignorable Size fails 
   if @tree.alphabet.first_unknown(to) is some(symbol) { fail :unknown_symbol(symbol) }
   if to.is_empty() and (@has(from) or @reserved.has(from)) { fail :empty }
 
-  codes = @codes_in(from)
+  codes = moves_of(@codes_in(from), from, to)
   if from == to { return codes.size }
 
-  var prefixes = @reserved_swallowed_by(from)
-  if @reserved.has(from) { prefixes.add(from) }
-  if @code_in_the_way(codes, prefixes, from, to) is some(code) { fail :stored(code) }
-  if @reserved_in_the_way(codes, prefixes, from, to) is some(prefix) { fail :reserved(prefix) }
+  prefixes = moves_of(@reserved_in(from), from, to)
+  if @code_in_the_way(codes, prefixes, from) is some(code) { fail :stored(code) }
+  if @reserved_in_the_way(codes, prefixes, from) is some(prefix) { fail :reserved(prefix) }
 
   // Everything leaves before anything arrives, since the two blocks may overlap.
-  moving = @take_out(codes, from, to)
-  @move_reserved(prefixes, from, to)
-  @put_back(moving)
+  values = @remove_all(codes)
+  @release_all(prefixes)
+  @reserve_all(prefixes)
+  @insert_all(codes, values)
   codes.size
 }
 
-fn renumbered(text: Str, from: Str, to: Str) -> Text { to + text[from.size..] }
+fn CodeBook.reserved_in(self, prefix: Str) -> Set<Text> {
+  var prefixes = @reserved_swallowed_by(prefix)
+  if @reserved.has(prefix) { prefixes.add(prefix) }
+  prefixes
+}
+
+fn moves_of(texts: Set<Text>, from: Str, to: Str) -> List<Move> {
+  var moves = List<Move>()
+  for text in texts {
+    moves.push(Move { before: text, after: to + text[from.size..] })
+  }
+
+  moves
+}
 
 // Returns a stored code that isn't moving, and would clash with one of the codes or swallow one of
 // the prefixes.
-fn CodeBook.code_in_the_way(
-  self,
-  codes: Set<Text>,
-  prefixes: Set<Text>,
-  from: Str,
-  to: Str,
-) -> Text? {
-  for code in codes {
-    if first_outside(@codes_that_clash(renumbered(code, from, to)), from) is some(stored) {
-      return stored
-    }
+fn CodeBook.code_in_the_way(self, codes: [Move], prefixes: [Move], from: Str) -> Text? {
+  for move in codes {
+    if first_outside(@codes_that_clash(move.after), from) is some(stored) { return stored }
   }
 
-  for prefix in prefixes {
-    if @code_that_swallows(renumbered(prefix, from, to)) is some(stored)
-        and not stored.starts_with(from) {
+  for move in prefixes {
+    if @code_that_swallows(move.after) is some(stored) and not stored.starts_with(from) {
       return stored
     }
   }
@@ -68,23 +75,13 @@ fn CodeBook.code_in_the_way(
 
 // Returns a reserved prefix that isn't moving, and would be swallowed by one of the codes or
 // overlap one of the prefixes.
-fn CodeBook.reserved_in_the_way(
-  self,
-  codes: Set<Text>,
-  prefixes: Set<Text>,
-  from: Str,
-  to: Str,
-) -> Text? {
-  for code in codes {
-    if first_outside(@reserved_swallowed_by(renumbered(code, from, to)), from) is some(other) {
-      return other
-    }
+fn CodeBook.reserved_in_the_way(self, codes: [Move], prefixes: [Move], from: Str) -> Text? {
+  for move in codes {
+    if first_outside(@reserved_swallowed_by(move.after), from) is some(other) { return other }
   }
 
-  for prefix in prefixes {
-    if first_outside(@reserved_that_overlap(renumbered(prefix, from, to)), from) is some(other) {
-      return other
-    }
+  for move in prefixes {
+    if first_outside(@reserved_that_overlap(move.after), from) is some(other) { return other }
   }
 
   none
@@ -103,25 +100,28 @@ fn first_outside(texts: Set<Text>, prefix: Str) -> Text? {
   none
 }
 
-// Removes the codes, and returns their values under their new codes.
-fn CodeBook.take_out(edit self, codes: Set<Text>, from: Str, to: Str) -> Map<Text, Value> {
-  var moving = Map<Text, Value>()
-  for code in codes {
-    moving[renumbered(code, from, to)] = @remove(code) else panic("only stored codes move")
+// Returns the values in the order of their moves.
+fn CodeBook.remove_all(edit self, moves: [Move]) -> List<Value> {
+  var values = List<Value>()
+  for move in moves {
+    values.push(@remove(move.before) else panic("only stored codes move"))
   }
 
-  moving
+  values
 }
 
-fn CodeBook.move_reserved(edit self, prefixes: Set<Text>, from: Str, to: Str) {
-  for prefix in prefixes { @release(prefix) }
-  for prefix in prefixes {
-    @reserve(renumbered(prefix, from, to)) catch _ { panic("nothing was in the way") }
+fn CodeBook.release_all(edit self, moves: [Move]) {
+  for move in moves { @release(move.before) }
+}
+
+fn CodeBook.reserve_all(edit self, moves: [Move]) {
+  for move in moves {
+    @reserve(move.after) catch _ { panic("nothing was in the way") }
   }
 }
 
-fn CodeBook.put_back(edit self, take moving: Map<Text, Value>) {
-  for (code, value) in take moving.into_list() {
-    @insert(code, value) catch _ { panic("nothing was in the way") }
+fn CodeBook.insert_all(edit self, moves: [Move], take values: List<Value>) {
+  for at, value in take values {
+    @insert(moves[at].after, value) catch _ { panic("nothing was in the way") }
   }
 }
