@@ -5,7 +5,7 @@
 
 pub module
 
-part blocks, reserving, renumbering, proofs/book, proofs/order, proofs/runs
+part blocks, reserving, renumbering, proofs/book, proofs/moves, proofs/order, proofs/runs
 
 import big
 import ./src/alphabet { Alphabet }
