@@ -97,3 +97,21 @@ pub fn lengthening_makes_room(edit book: CodeBook<Int>, code: Str, suffix: Str, 
   book.lengthen(code, suffix)
   book.insert(relative, 0)
 }
+
+// Whoever reserves a block can count on it: nobody is handed one of its codes from outside, and no
+// shorter code can take it away.
+pub fn a_reserved_block_is_safe(
+  edit book: CodeBook<Int>,
+  reserved: Str,
+  other: Str,
+  length: Size,
+) -> Bool {
+  claim if succeeds { result }
+
+  book.reserve(reserved)
+  if other.starts_with(reserved) { return true }
+  if book.suggest(length) is some(code) and code.starts_with(reserved) { return false }
+  if book.suggest_in(other, length) is some(code) and code.starts_with(reserved) { return false }
+  book.insert(other, 0)
+  not reserved.starts_with(other)
+}
