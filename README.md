@@ -21,6 +21,13 @@ fn main() {
   for entry in plan.read("91000911") {
     Console.print("{entry.code} {entry.value}")  // 910 Kitchen, 00 Reception, 911 Emergency
   }
+
+  plan.reserve("2")  // Only those who ask for floor 2 are given its rooms.
+  if plan.suggest_in("2", 3) is some(code) { plan.insert(code, "Garden room") }
+  plan.renumber("2", "32")  // The reservation moves too.
+  for entry in plan.entries_in("3") {
+    Console.print("{entry.code} {entry.value}")  // 3200 Garden room
+  }
 }
 ```
 

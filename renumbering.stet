@@ -167,7 +167,9 @@ fn CodeBook.make_moves(edit self, codes: [Move], prefixes: [Move]) {
 
   values = @remove_all(codes)
   @release_all(prefixes)
+  proof leaving_makes_room_for_prefixes(old self, self, codes, prefixes)
   @reserve_all(prefixes)
+  proof leaving_makes_room_for_codes(old self, self, codes, prefixes)
   @insert_all(codes, values)
 }
 

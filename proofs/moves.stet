@@ -189,6 +189,39 @@ proof fn the_moves_fit<Value: Owned>(
   }
 }
 
+spec fn CodeBook.has_only_codes_that_stay(self, was: CodeBook<Value>, codes: [Move]) -> Bool {
+  @symbols() == was.symbols()
+    and every code, _ in @values { was.has(code) and not moves_away(codes, code) }
+}
+
+proof fn leaving_makes_room_for_prefixes<Value: Owned>(
+  was: CodeBook<Value>,
+  book: CodeBook<Value>,
+  codes: [Move],
+  prefixes: [Move],
+) {
+  require was.has_room_to_move(codes, prefixes), book.has_only_codes_that_stay(was, codes)
+  require every prefix in book.reserved {
+    was.is_reserved(prefix) and not moves_away(prefixes, prefix)
+  }
+
+  claim are_distinct(prefixes) and every move in prefixes { book.can_reserve(move.after) }
+}
+
+proof fn leaving_makes_room_for_codes<Value: Owned>(
+  was: CodeBook<Value>,
+  book: CodeBook<Value>,
+  codes: [Move],
+  prefixes: [Move],
+) {
+  require was.has_room_to_move(codes, prefixes), book.has_only_codes_that_stay(was, codes)
+  require every prefix in book.reserved {
+    moves_onto(prefixes, prefix) or (was.is_reserved(prefix) and not moves_away(prefixes, prefix))
+  }
+
+  claim are_distinct(codes) and every move in codes { book.is_free(move.after) }
+}
+
 proof fn the_moves_lose_nothing<Value: Owned>(
   was: CodeBook<Value>,
   book: CodeBook<Value>,

@@ -19,7 +19,8 @@ expect_output() {
 }
 
 sed -n '/^```stet$/,/^```$/p' "$package/README.md" | grep -v '^```' > src/main.stet
-expect_output 'it clashes with the stored code "911"' 98 '910 Kitchen' '00 Reception' '911 Emergency'
+expect_output 'it clashes with the stored code "911"' 98 '910 Kitchen' '00 Reception' \
+  '911 Emergency' '3200 Garden room'
 
 # This makes the calls that the README's example doesn't, with a value that can't be copied.
 cat > src/main.stet <<'END'
@@ -37,6 +38,9 @@ fn main() {
   if book.recognize("bab") is :found(entry) { Console.print("found {entry.code}") }
   if book.remove("a") is some(voucher) { Console.print("removed {voucher.worth}") }
   Console.print("{book.has("a")} {book.size()} {book.symbols().size}")
+  book.reserve("a")
+  Console.print("{book.renumber("", "b")} {book.reserved_prefixes().join(" ")}")
+  Console.print("{book.release("ba")} {book.free_count_in("bb", 3)}")
 }
 END
-expect_output 'ba 3.5' 'a 1.5' 'found ba' 'removed 1.5' 'false 1 2'
+expect_output 'ba 3.5' 'a 1.5' 'found ba' 'removed 1.5' 'false 1 2' '1 ba' 'true 1'
