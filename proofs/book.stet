@@ -10,6 +10,7 @@ proof fn tree_agrees<Value: Owned>(book: CodeBook<Value>, text: Str) {
       and stored.starts_with(text) == word_of(text).is_prefix_of(word_of(stored))
       and (stored == text) == (word_of(stored) == word_of(text))
   } by {
+    // Either text may begin the other, or they may be equal.
     words.words_begin_alike(stored, text)
     words.words_begin_alike(text, stored)
     words.words_decide(stored, text)
@@ -21,6 +22,7 @@ proof fn tree_agrees<Value: Owned>(book: CodeBook<Value>, text: Str) {
       and (prefix == text) == (word_of(prefix) == word_of(text))
       and swallows(text, prefix) == words.swallows(word_of(text), word_of(prefix))
   } by {
+    // The same three cases apply to a reserved prefix.
     words.words_begin_alike(prefix, text)
     words.words_begin_alike(text, prefix)
     words.words_decide(prefix, text)
@@ -52,8 +54,6 @@ proof fn free_words_agree<Value: Owned>(book: CodeBook<Value>, length: Int) {
   prove every word in candidates { book.has_room_for(word) == book.tree.is_free(word) } by {
     room_agrees(book, word)
   }
-
-  filter_same(candidates, word => book.has_room_for(word), word => book.tree.is_free(word))
 }
 
 proof fn block_counts_agree<Value: Owned>(book: CodeBook<Value>, start: [Char], length: Int) {

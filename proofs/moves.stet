@@ -117,8 +117,6 @@ proof fn only_the_prefix_itself_can_vanish<Value: Owned>(
 proof fn renumbering_in_place_does_nothing<Value: Owned>(book: CodeBook<Value>, prefix: Str) {
   claim book.would_be_valid(prefix, prefix)
   claim book.has_all_of(book, prefix, prefix) and book.has_only_those_of(book, prefix, prefix)
-
-  prove every text: Text { renumbered(text, prefix, prefix) == text.bytes }
 }
 
 // Two texts that both move, or both stay, begin each other afterward just if they did before.

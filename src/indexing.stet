@@ -24,6 +24,7 @@ fn Tree.count_under(self, top: NodeId, length: Size) -> Nat {
     return openings.count_codes(length, symbol_count)
   }
 
+  // An index that's made for just this call counts in the same way.
   gathered = @openings_under(top)
   proof openings_count_the_free_words(self, top, gathered, length)
   gathered.count_codes(length, symbol_count)
@@ -85,7 +86,6 @@ fn Tree.blocks_around(self, id: NodeId) -> List<NodeId> {
       blocks.has(top) == (@is_under(id, top) and @nodes[top].depth > @nodes[at].depth)
     }
 
-    invariant every top in blocks { @indexes.has(top) }
     decreases @nodes[at].depth
 
     if @indexes.has(at) { blocks.push(at) }

@@ -403,7 +403,6 @@ fn Tree.best_opening(self, prefix: Str, length: Size) -> List<Char>? {
 
   top = @follow(prefix)
   prefix_length = prefix.char_count()
-  proof free_past_an_opening(self, start, top)
   proof a_block_without_a_node_stops_alike(self, start, top)
   if @nodes[top].is_code() or length < prefix_length { return none }
   if @nodes[top].depth < prefix_length { return prefix.char_list() }
@@ -455,7 +454,7 @@ pub fn Tree.add(edit self, code: Str) {
   symbols = code.char_list()
   for at in @nodes[id].depth..symbols.size {
     invariant @stops_at(added, id) and @nodes[id].word == added[..at]
-    invariant @are_around(blocks, id) and @reserves_as(old self)
+    invariant @are_around(blocks, id) and @reserves_as(old self)  // No new node has an index.
     invariant every word: List<Char> {
       @has_code(word)
         == if at == stem.size {
@@ -485,7 +484,7 @@ pub fn Tree.remove(edit self, code: Str) {
   blocks = @blocks_around(id)
   while @nodes[id].is_code() {
     invariant @is_in_use(id) and @nodes[id].word.is_prefix_of(removed)
-    invariant @are_around(blocks, id) and @reserves_as(old self)
+    invariant @are_around(blocks, id) and @reserves_as(old self)  // An index goes with its node.
     invariant every word: List<Char> {
       @has_code(word)
         == if word == @nodes[id].word {

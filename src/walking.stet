@@ -108,7 +108,6 @@ fn Tree.leaf_under(self, top: NodeId) -> NodeId {
   var id = top
   while @child_toward_a_code(id) is some(child) {
     invariant @is_under(id, top) and (@code_counts[top] == 0 or @code_counts[id] > 0)
-    invariant if @nodes[top].is_code() { id == top }
     decreases greatest_depth(@nodes) - @nodes[id].depth
 
     id = child
@@ -132,7 +131,6 @@ fn Tree.child_toward_a_code(self, id: NodeId) -> NodeId? {
   children = @nodes[id].children
   for position in 0..children.size {
     invariant position == 0 or @code_counts[id] > 0
-    invariant every earlier in 0..position { @code_counts[children.value_at(earlier)] == 0 }
 
     child = children.value_at(position)
     prove children.get(children.key_at(position)) == child

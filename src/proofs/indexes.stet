@@ -38,9 +38,5 @@ proof fn an_index_follows_a_local_change(
 
   claim is_index_of(now, after, top, alphabet)
 
-  prove every id: NodeId { is_recorded(now, after, top, id, alphabet) } by {
-    prove is_recorded(was, before, top, id, alphabet)
-    cases id == parent
-    cases id == leaf
-  }
+  prove every id: NodeId { is_recorded(now, after, top, id, alphabet) }
 }

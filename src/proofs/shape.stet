@@ -145,6 +145,7 @@ proof fn the_stop_is_unique(tree: Tree, word: [Char], stop: Int) {
   require tree.stops_at(word, stop)
   claim tree.stop_of(word) == stop
 
+  // Whichever of two stops was shallower would have a child toward the other.
   if tree.nodes[stop].depth <= tree.nodes[tree.stop_of(word)].depth {
     has_a_child_toward(tree, stop, tree.stop_of(word))
   } else {

@@ -16,7 +16,6 @@ proof fn a_suggestion_uses_an_offer(tree: Tree, top: Int, word: [Char]) {
   the_flag_is_right(tree, id)
   prove node.is_in_reserved_block == tree.nodes[top].is_in_reserved_block
   prove if node.reserves(word[node.depth]) { tree.has_reserved(word[..node.depth + 1]) }
-  prove not node.uses(word[node.depth])
 }
 
 proof fn an_offer_can_be_suggested(tree: Tree, top: Int, id: Int, symbol: Char) {
@@ -29,7 +28,6 @@ proof fn an_offer_can_be_suggested(tree: Tree, top: Int, id: Int, symbol: Char) 
   the_stop_is_unique(tree, stem, id)
   free_past_an_opening(tree, stem, id)
   nodes_are_in_the_alphabet(tree, id)
-  reserved_past_the_stop(tree, stem, id)
   the_flag_is_right(tree, id)
 
   // A longer reserved prefix would lie inside the block that the top node is in.
@@ -38,7 +36,6 @@ proof fn an_offer_can_be_suggested(tree: Tree, top: Int, id: Int, symbol: Char) 
       prefix.size <= tree.nodes[top].depth
     }
   } by {
-    prove tree.nodes[top].is_in_reserved_block
     if tree.find_keeper(prefix) is some(keeper) and prefix.size > tree.nodes[top].depth {
       a_reserved_block_flags_its_nodes(tree, tree.keeper_of(top), keeper)
     }
@@ -68,7 +65,6 @@ proof fn any_ending_is_as_good(tree: Tree, start: [Char], stem: [Char], word: [C
   stop = tree.stop_of(stem)
   free_past_an_opening(tree, stem, stop)
   free_past_an_opening(tree, word, stop)
-  reserved_past_the_stop(tree, word, stop)
 }
 
 // How many free words of this length clash with a new code.
