@@ -1,5 +1,5 @@
 # codebook
-A map in which no key is the beginning of another, so its codes can be read without separators. It suits dialing plans, keyboard hints and compact tags. It suggests free codes, and knows exactly how many are left.
+A map in which no key is the beginning of another, so its codes can be read without separators. It suits dialing plans, keyboard hints and compact tags. It suggests free codes, and knows exactly how many are left. It also works in blocks of codes, which you can list, count, reserve and renumber.
 
 Add it to a Stet project with `stet add DIR local/codebook`, where DIR is this folder.
 
@@ -36,43 +36,63 @@ demo/main.stet goes on to take a call one key at a time. Build it with `stet bui
 | Call | What it does |
 |-|-|
 | `CodeBook<Value>.new(symbols)` | Makes an empty book. Each Unicode code point of the text is a symbol. It fails if there are none, or one is repeated. |
-| `insert(code, value)` | Stores a value, or fails with `:clash(stored_code)`, `:unknown_symbol(symbol)` or `:empty`. A stored code clashes with itself. |
+| `insert(code, value)` | Stores a value, or fails with `:clash(stored_code)`, `:swallows(reserved_prefix)`, `:unknown_symbol(symbol)` or `:empty`. A stored code clashes with itself. |
 | `refusal(code)` | Returns what `insert` would fail with, or none if the code is free. |
 | `get(code)` | Returns the value, which you can change in place. |
 | `remove(code)` | Frees the code, and returns its value. |
 | `has(code)`, `size()`, `symbols()`, `entries()` | Say what's in the book. Entries come in the alphabet's order. |
-| `suggest(length)` | Returns a free code of that length that leaves the most codes free, or none. It isn't reserved until you insert it. |
+| `suggest(length)` | Returns a free code of that length outside the reserved blocks, that leaves the most codes free, or none. It stays free until you insert it. |
 | `free_count(length)` | Returns how many codes of that length are free, as a `big.Nat`. |
 | `lengthen(code, suffix)` | Moves a value to `code + suffix` and returns that, which frees the other ways to continue `code`. |
 | `recognize(input)` | Returns `:found(entry)` for the code that the input starts with, `:unfinished` if more symbols could make one, or else `:unknown`. |
 | `read(stream)` | Splits a whole stream into entries, or fails with `:unfinished(at)` or `:unknown(at)`, where `at` is the byte offset of the bad code. |
 
+## Blocks
+A block is every code that begins with a prefix, the prefix itself included. The empty prefix means the whole book, and lengths include the prefix. A prefix with a symbol outside the alphabet has no entries and no free codes.
+
+| Call | What it does |
+|-|-|
+| `entries_in(prefix)`, `free_count_in(prefix, length)` | List the block's entries in the alphabet's order, and count its free codes. |
+| `suggest_in(prefix, length)` | Suggests a code in the block, or returns none. It needs a book that you can edit, since it keeps an index of the block, but it changes no entry. |
+| `reserve(prefix)` | Reserves the block, whose entries stay. It fails with `:empty`, `:unknown_symbol(symbol)`, `:swallowed_by(stored_code)` or `:overlaps(reserved_prefix)`. |
+| `release(prefix)` | Releases the block, and returns whether that exact prefix was reserved. |
+| `reserved_prefixes()` | Lists them in the alphabet's order. |
+| `renumber(from, to)` | Puts `to` in place of `from` in every code and reserved prefix that begins with `from`, and returns how many entries the block held. It fails with `:unknown_symbol(symbol)`, with `:empty` if a code or a prefix would become empty, or with `:stored(code)` or `:reserved(prefix)` for one that isn't moving and is in the way. |
+
+A code in a reserved block is suggested only if you ask with a prefix that begins with the reserved one. It can still be stored by hand, and is counted as free. A code that begins a longer reserved prefix would swallow that block, so it isn't free. `read`, `recognize` and `size` ignore reservations.
+
 ## Costs
-Calls that take or return one code need time in proportion to its length, on average, and don't search the other codes or the alphabet. Suggesting and inserting a million six-digit codes takes about a second.
+Calls that take or return one code need time in proportion to its length, on average, and don't search the other codes or the alphabet. Suggesting and inserting a million six-digit codes takes about a second. Naming the code that a refused one clashes with may have to pass over reserved blocks that are empty.
 
-`free_count` takes about as long as multiplying numbers of its answer's size, and some more for each symbol of the longest stored code.
+The first `suggest_in` for a block takes time in proportion to the block's size, and leaves an index that lasts until the block is empty. Later ones don't search it, so handing out 100,000 codes in a block of a million takes about half a second. Each indexed block takes memory, and adds a little to every change inside it.
 
-There's no limit on a length. The answers of `suggest` and `free_count` grow with the length that you ask for, so limit one that comes from outside.
+`entries_in`, `reserve`, `release` and `renumber` visit the whole block, and so does `free_count_in` unless the block has an index. For a million entries, renumbering takes about five seconds, and the others a second or so.
+
+`free_count` takes about as long as multiplying numbers of its answer's size, and some more for each symbol of the longest stored code or reserved prefix.
+
+There's no limit on a length. Suggestions and counts grow with the length that you ask for, so limit one that comes from outside.
 
 ## What's proved
-- No stored code ever begins another.
-- `insert` accepts a code exactly when it isn't empty, is in the alphabet, and clashes with no stored code. The reason for a refusal is true, and a clash names a stored code that the new one does clash with. `refusal` gives the same answer beforehand.
-- `free_count` is the number of codes of that length that `insert` would accept.
-- `suggest` returns a free code of that length whenever there is one, and no other free code of that length would leave more codes free at any length.
+- No stored code ever begins another or swallows a reserved block, and no two reserved blocks overlap.
+- `insert` accepts a code exactly when it isn't empty, is in the alphabet, clashes with no stored code and swallows no reserved block. The reason for a refusal is true. A clash names a stored code that the new one does clash with, and a reserved prefix is named only if there's no clash. `refusal` gives the same answer beforehand.
+- `free_count` is the number of codes of that length that `insert` would accept, and `free_count_in` is the number of those that are in the block.
+- A suggestion is a free code of that length in the block that was asked for, and comes from a reserved block only if it was asked for inside that. There's one whenever there's such a code, and no other such code would leave more codes free in the book at any length. `suggest_in` changes no entry.
 - Any run of stored codes, joined together, reads back as the same codes with their own values. Whatever `read` returns joins up to the whole stream.
 - When `read` fails, `stream[..at]` can be read, and no stored code starts at `at`. After `:unfinished`, some stored code begins with what's left, and completing any such code makes the stream readable. After `:unknown`, it fails the same way whatever is added.
 - `recognize` finds a code exactly when the input starts with one, and otherwise says `:unfinished` exactly when the input begins one.
-- `entries` lists each stored code once, with its own value. Where any two codes first differ, the one that's listed earlier has the earlier symbol of the alphabet.
+- `entries` lists each stored code once, with its own value, and `entries_in` does that for just the block's. `reserved_prefixes` lists each reserved prefix once. Where any two in a list first differ, the one that's listed earlier has the earlier symbol of the alphabet.
 - `insert`, `remove` and `lengthen` leave every other entry alone, keep `size` right, and change nothing if they're refused. A removed code is free again.
 - `lengthen` succeeds exactly when the code is stored and the suffix is one or more symbols of the alphabet, and the reason for a refusal is true. The code keeps its value, and any way to continue it in the alphabet is then free, unless that clashes with the longer code.
-- `new` refuses an alphabet exactly when it's empty or repeats a symbol, and its reason is true. A book starts empty, and keeps its alphabet.
-- All those calls end, and don't panic. That leaves out running out of memory, and the stack that `free_count` uses, which grows by a call or two when the length doubles.
+- `reserve` succeeds exactly when the prefix isn't empty, is in the alphabet, is swallowed by no stored code and overlaps no reserved prefix. Otherwise it changes nothing, and its reason is true. `release` says whether that prefix was reserved. Each changes just that one reservation, and no entry. Apart from those two, only `renumber` changes what's reserved.
+- `renumber` succeeds exactly when both prefixes are in the alphabet, nothing would become empty, and the end result would have no clash, swallowed block or overlap. It then moves each of the block's entries with its value and each of its reserved prefixes, leaves all others as they were, adds none, and returns the number of entries in the block. If it's refused, it changes nothing, and gives the earliest of those reasons that's true. What it names isn't moving and is in the way, and is a stored code if one is.
+- `new` refuses an alphabet exactly when it's empty or repeats a symbol, and its reason is true. A book starts with no entries or reservations, and keeps its alphabet.
+- All those calls end, and don't panic. That leaves out running out of memory, and the stack that counting uses, which grows by a call or two when the length doubles.
 
-The claims are in codebook.stet, and those that compare several calls are in proved.stet. They're checked for books of Int. The book only moves and lends its values, and never looks inside one. The proofs rely on what Stet's standard library and `big` claim, as about sorting and arithmetic.
+The claims are in codebook.stet, blocks.stet, reserving.stet and renumbering.stet, and those that compare several calls are in proved.stet. They're checked for books of Int. The book only moves and lends its values, and never looks inside one. The proofs rely on what Stet's standard library and `big` claim, as about sorting and arithmetic.
 
 ## What's only tested
-- Which of several equally good codes is suggested.
-- Which reason a refusal gives, when several are true.
+- Which of several equally good codes is suggested. That includes filling a block in the alphabet's order, and that the empty prefix gets the same suggestion as `suggest`.
+- Which reason a refusal gives when several are true, apart from the orders above.
 - The wording of failures.
 - That a value can be changed through `get`.
 - That another project can import the package and be released, with the example above or with values that can't be copied (test/importer.sh).
