@@ -26,7 +26,6 @@
 - If a call could be refused for several reasons, an empty text or the first symbol from outside the alphabet is reported before a clash or a code that isn't stored. Reserving reports a stored code that swallows the block before an overlap.
 - A code that equals a reserved prefix doesn't swallow that block. It's the block's only entry.
 - Renumbering a block that lies inside a reserved one leaves the reservation where it is, so entries can move into and out of reserved blocks.
-- Asking a block for a suggestion makes the book keep an index of it, until that block is empty.
 - Removing codes doesn't give all of their memory back. The book keeps it for later codes.
 - `read` skips nothing, not even spaces. A character outside the alphabet makes the code that it's in `:unknown`.
 - Empty input is `:unfinished` to `recognize`, unless the book has no entries, when all input is `:unknown`.
