@@ -1,7 +1,7 @@
 # Notes
 
 ## Open questions
-- **Which obstacle does a refused renumbering name, if there are several?** The ticket asks for "the earliest". Here that's the order of its list: a symbol (the old prefix's before the new one's), an empty code or prefix, a clash, a swallowed block, and then an overlap. So a stored code is named before a reserved prefix. Among obstacles of one kind, any may be named. The alternative is the first of them in the alphabet's order.
+- **Is a space or a hyphen grouping if it's in the book's alphabet?** The ticket doesn't say, and passing over it would break rule 5: with the alphabet `.-`, the stored code `.-` wouldn't read back. So here it's a symbol, and `read` takes it as it always has. The other of the two still groups, unless it's in the alphabet too. That holds even while no stored code uses the symbol, or else a stream with a removed code, such as `-.`, would silently read as another, `.`. The alternative is to refuse such alphabets, which would break the books that have one.
 
 ## Rules that must always hold
 1. No stored code ever begins another.
@@ -11,12 +11,13 @@
 5. Any run of stored codes, joined together, reads back as the same entries.
 6. A change touches only the entry or the block that I named, a lengthened code keeps its value, and a refused change does nothing.
 7. The reason that I'm given for any refusal is true.
-8. If a stream can't be read, I'm told where its whole codes end, and I can read it up to there. It's `:unfinished` if more symbols could make it readable, and `:unknown` if none could.
+8. If a stream can't be read, I'm told where its bad code starts, after any grouping, and I can read my own text up to there. It's `:unfinished` if more symbols could make it readable, and `:unknown` if none could.
 9. Listing the book, a block or the reserved prefixes gives me each one once, in the alphabet's order.
 10. Removing a code frees it, and lengthening one frees the other ways to continue it.
 11. No stored code ever swallows a reserved block, which it would by beginning a longer reserved prefix. No two reserved blocks overlap.
 12. No suggestion comes from a reserved block unless I asked inside it, with a prefix that begins with the reserved one.
 13. Renumbering moves every entry of the block with its value, and every reserved prefix in it, and touches no other. Or it's refused, and changes nothing.
+14. However a number is grouped, it reads as the same entries, or fails in the same way at the same code.
 
 ## Other rules
 - The empty text is never a code, so at length 0 the free count is 0 and there's no suggestion.
@@ -24,8 +25,9 @@
 - Which of several equally good codes is suggested depends on the order of earlier calls. The same calls always give the same suggestions. Once a suggestion parts from the stored codes and reserved prefixes, it takes the earliest symbols of the alphabet that it may.
 - Suggestions of one length fill a block in the alphabet's order, if it starts with no entries and no smaller reserved blocks. Just after a code outside the reserved blocks is lengthened by one symbol, whole-book suggestions of its new length fill its family first.
 - If a call could be refused for several reasons, an empty text or the first symbol from outside the alphabet is reported before a clash or a code that isn't stored. Reserving reports a stored code that swallows the block before an overlap.
+- A refused renumbering reports a symbol (the old prefix's before the new one's), an empty code or prefix, a clash, a swallowed block, and then an overlap, in that order. It may name any obstacle of the earliest kind.
 - A code that equals a reserved prefix doesn't swallow that block. It's the block's only entry.
 - Renumbering a block that lies inside a reserved one leaves the reservation where it is, so entries can move into and out of reserved blocks.
 - Removing codes doesn't give all of their memory back. The book keeps it for later codes.
-- `read` skips nothing, not even spaces. A character outside the alphabet makes the code that it's in `:unknown`.
+- `read` passes over any spaces (U+0020) and hyphens (U+002D) that aren't in the alphabet, and no other call does. Any other character outside the alphabet makes the code that it's in `:unknown`.
 - Empty input is `:unfinished` to `recognize`, unless the book has no entries, when all input is `:unknown`.
