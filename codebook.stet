@@ -50,8 +50,8 @@ pub data Entry<Value: Owned> { code: Str, value: read Value }
 // `:unknown` if none could.
 pub type Reading<Value: Owned> = found(Entry<Value>) | unfinished | unknown
 
-// Why a stream can't be read. Each case holds the byte offset at which the bad code starts, so
-// `stream[..at]` can be read, and `stream[at..]` is what's left.
+// Why a stream can't be read. Each case holds the byte offset at which the bad code starts, after
+// any grouping, so `stream[..at]` can be read, and `stream[at..]` is what's left.
 pub type ReadError = unfinished(Size) | unknown(Size)
 
 ReadError is Shown {
@@ -304,62 +304,41 @@ pub fn CodeBook.recognize(self, input: Str) -> Reading<Value> {
   }
 }
 
-// Splits a stream of codes, with nothing between them, into its entries.
+// Splits a stream of codes into its entries, whose codes are as they're stored. It passes over the
+// spaces and hyphens that group the symbols, as in "911-200 0", unless they're in the alphabet.
 pub fn CodeBook.read(self, stream: Str) -> List<Entry<Value>> fails ReadError {
+  spec symbols = @ungrouped(stream)
+
   claim never panics
   claim terminates
 
-  // Any run of stored codes, joined together, reads back as the same entries.
+  // Any run of stored codes, joined together, reads back as the same entries, however it's grouped.
   claim every run: List<Text> {
-    if @is_run(run, stream) {
+    if @is_run(run, symbols) {
       succeeds and result.size == run.size and every i, entry in result { entry.code == run[i] }
     }
   }
 
-  // Nothing is skipped or made up, and each code comes with its own value.
-  claim if succeeds { result.flat_map(entry => entry.code.bytes) == stream.bytes }
+  // Nothing else is skipped or made up, and each code comes with its own value.
+  claim if succeeds { result.flat_map(entry => entry.code.bytes) == symbols }
   claim if succeeds {
     every entry in result { @holds(entry) }
   }
 
-  // A failure's offset is where the whole codes end, and its case is true of what's left.
+  // A failure's offset is where the bad code starts, and its case is true of what's left.
   claim if fails error { @stops_reading(stream, error) }
 
-  var entries = List<Entry<Value>>(), at: Size = 0
+  var entries = List<Entry<Value>>(), code = ""
+  var at = @tree.alphabet.skip_grouping(stream, 0)
   while at < stream.size {
-    invariant at <= stream.size and stream.is_boundary(at)
-    invariant entries.flat_map(entry => entry.code.bytes) == stream.bytes[..at]
-    invariant every entry in entries { @holds(entry) }
-    invariant every run: List<Text> {
-      if @is_run(run, stream) {
-        entries.size <= run.size
-          and @is_run(run[entries.size..], stream.bytes[at..])
-          and every i, entry in entries { entry.code == run[i] }
-      }
-    }
-
-    decreases stream.size - at
-
-    prove every run: List<Text> {
-      if @is_run(run, stream) {
-        entries.size < run.size
-          and @has(run[entries.size])
-          and stream.bytes[at..].starts_with(run[entries.size])
-          and @is_run(run[entries.size + 1..], stream.bytes[at + run[entries.size].size..])
-      }
-    } by {
-      run_starts_with_its_first_code(self, run[entries.size..], stream.bytes[at..])
-    }
-
-    proof entries_make_a_run(self, entries, stream.bytes[..at])
-    match @recognize(stream[at..]) {
-      :found(entry) => {
-        at += entry.code.size
-        entries.push(entry)
-      }
+    (start, size) = @tree.start_of_grouped(stream[at..], edit code)
+    match start {
+      :code(_) => entries.push(@entry_for(code))
       :unfinished => fail :unfinished(at)
       :unknown => fail :unknown(at)
     }
+
+    at = @tree.alphabet.skip_grouping(stream, at + size)
   }
 
   entries
@@ -439,6 +418,15 @@ pub spec fn CodeBook.holds(self, entry: Entry<Value>) -> Bool {
   @get(entry.code) is some(value) and identical(value, entry.value)
 }
 
+// The byte is a space (U+0020) or a hyphen (U+002D), and isn't in the alphabet.
+pub spec fn CodeBook.is_grouping(self, byte: u8) -> Bool {
+  (byte == 0x20 or byte == 0x2d) and not @symbols().has(Char(byte))
+}
+
+pub spec fn CodeBook.ungrouped(self, stream: [u8]) -> [u8] {
+  stream.filter(byte => not @is_grouping(byte))
+}
+
 // The codes are all stored, and joining them makes the stream.
 pub spec fn CodeBook.is_run(self, codes: [Text], stream: [u8]) -> Bool {
   opaque
@@ -458,11 +446,15 @@ pub spec fn CodeBook.stops_reading(self, stream: Str, error: ReadError) -> Bool 
     :unfinished(offset) | :unknown(offset) => offset
   }
 
-  at < stream.size and stream.is_boundary(at) and @is_readable(stream.bytes[..at]) and match error {
+  if at >= stream.size or not stream.is_boundary(at) or @is_grouping(stream[at]) { return false }
+  rest = @ungrouped(stream.bytes[at..])
+  @is_readable(@ungrouped(stream.bytes[..at])) and match error {
     :unfinished(_) => any stored, _ in @values {
-      stored.starts_with(stream[at..]) and stored != stream[at..]
+      stored.bytes.starts_with(rest) and stored.bytes != rest
     }
-    :unknown(_) => every stored, _ in @values { not clashes(stored, stream[at..]) }
+    :unknown(_) => every stored, _ in @values {
+      not stored.bytes.starts_with(rest) and not rest.starts_with(stored)
+    }
   }
 }
 

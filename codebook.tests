@@ -103,7 +103,8 @@ test "a stream that can't be read says where its bad code starts, in bytes" {
   moves.insert("→→", 2)
   expect moves.read("←←→") fails :unfinished(6)
   expect moves.read("←→←←") fails :unknown(3)
-  expect moves.read("→→ ←") fails :unknown(6)
+  expect moves.read("→→.←") fails :unknown(6)
+  expect moves.read("→→ ←").map(entry => entry.value) == [2, 1]
   expect "{ReadError.unknown(3)}" == "no stored code starts at byte 3"
   expect "{ReadError.unfinished(6)}"
     == "the stream ends partway through the code that starts at byte 6"

@@ -57,6 +57,20 @@ pub fn Alphabet.first_unknown(self, text: Str) -> Char? {
   none
 }
 
+// People group symbols with spaces and hyphens. One that's in the alphabet is a symbol like any
+// other, or else the codes that have it couldn't be read back.
+pub fn Alphabet.is_grouping(self, character: Char) -> Bool {
+  character is ' ' | '-' and not @ranks.has(character)
+}
+
+// Returns the offset of the first character at or after `from` that isn't grouping, or else the
+// text's size.
+pub fn Alphabet.skip_grouping(self, text: Str, from: Size) -> Size {
+  var at = from
+  while at < text.size and @is_grouping(Char(text[at])) { at += 1 }
+  at
+}
+
 // Returns a symbol's position in the alphabet.
 pub fn Alphabet.rank_of(self, symbol: Char) -> Size {
   proved require @symbols.has(symbol)

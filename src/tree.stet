@@ -343,6 +343,23 @@ pub fn Tree.start_of(self, text: Str) -> Start {
   if is_all_read and @code_counts[id] > 0 { :unfinished } else { :unknown }
 }
 
+// Says how a text would start without its grouping, and how many bytes it took to find that out.
+// The other characters of those bytes are left in `symbols`, so it has the code if there is one.
+pub fn Tree.start_of_grouped(self, text: Str, edit symbols: Text) -> (Start, Size) {
+  symbols.clear()
+  var id = root, end: Size = 0
+  for character in text.chars {
+    end += character.utf8_size()
+    if @alphabet.is_grouping(character) { continue }
+
+    symbols.push_char(character)
+    id = @nodes[id].children.get(character) else return (:unknown, end)
+    if @nodes[id].is_code() { return (:code(@nodes[id].depth), end) }
+  }
+
+  (if @code_counts[id] > 0 { :unfinished } else { :unknown }, end)
+}
+
 // Returns how many free words of this length begin with a prefix that's in the alphabet.
 pub fn Tree.free_count_in(self, prefix: Str, length: Size) -> Nat {
   spec start = word_of(prefix)
