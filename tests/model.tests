@@ -54,10 +54,19 @@ fn Model.codes_in_order(self, stem: Str) -> List<Text> {
   @symbols.flat_map(symbol => @codes_in_order("{stem}{symbol}"))
 }
 
-// Takes stored codes off the front of the stream for as long as it can, and returns them.
+fn Model.groupers(self) -> List<Char> {
+  " -".chars.filter(character => not @symbols.has(character))
+}
+
+fn Model.ungrouped(self, stream: Str) -> Text {
+  Text.from_chars(stream.chars.filter(character => not @groupers().has(character)))
+}
+
+// Takes stored codes off the front of the ungrouped stream for as long as it can, and returns them.
 fn Model.leading_codes(self, stream: Str) -> List<Text> {
   stored = @values.keys()
-  var codes = List<Text>(), rest = stream
+  symbols = @ungrouped(stream)
+  var codes = List<Text>(), rest = symbols[..]
   while stored.first_where(code => rest.starts_with(code)) is some(code) {
     codes.push(code)
     rest = rest[code.size..]
@@ -69,8 +78,7 @@ fn Model.leading_codes(self, stream: Str) -> List<Text> {
 // The book and the model, which are given the same random changes.
 type Pair { book: CodeBook<Int>, model: Model, rng: random.Rng }
 
-fn Pair.new(size: AlphabetSize, seed: Int) -> Pair {
-  symbols = all_symbols.first_chars(size)
+fn Pair.new(symbols: Str, seed: Int) -> Pair {
   Pair {
     book: CodeBook<Int>.new(symbols),
     model: Model { symbols: symbols.char_list() },
@@ -202,9 +210,13 @@ fn Pair.change_a_block(edit self) {
   }
 }
 
-// Half of the runs never reserve or renumber a block.
 fn after_each_change<E>(size: AlphabetSize, seed: Int, check: fn(edit Pair) fails E) {
-  var pair = Pair.new(size, seed)
+  after_each_change_in(all_symbols.first_chars(size), seed, check)
+}
+
+// Half of the runs never reserve or renumber a block.
+fn after_each_change_in<E>(symbols: Str, seed: Int, check: fn(edit Pair) fails E) {
+  var pair = Pair.new(symbols, seed)
   check(edit pair)
   for step in 0..34 {
     text = pair.random_text(longest)
@@ -304,15 +316,21 @@ test "any run of stored codes reads back as the same entries" (size: AlphabetSiz
 
 fn Pair.read(self, stream: Str) {
   codes = @model.leading_codes(stream)
-  at = codes.join("").size
-  expect @book.read(stream[..at]).map(entry => "{entry.code}") == codes
+
+  // The bad code starts after the longest part of the stream that has only those codes.
+  var at = stream.size
+  while not stream.is_boundary(at) or @model.ungrouped(stream[..at]) != codes.join("") { at -= 1 }
+  entries = @book.read(stream[..at])
+  expect entries.map(entry => "{entry.code}") == codes
+  expect entries.all(entry => entry.value == @model.values[entry.code])
   if at == stream.size { return }
 
-  endings = @model.values.keys().filter(code => code.starts_with(stream[at..]))
+  rest = @model.ungrouped(stream[at..])
+  endings = @model.values.keys().filter(code => code.starts_with(rest))
   expected: ReadError = if endings.is_empty() { :unknown(at) } else { :unfinished(at) }
   expect @book.read(stream) fails error and error == expected
   for code in endings {
-    expect @book.read(stream[..at] + code).size == codes.size + 1
+    expect @book.read(stream + code[rest.size..]).size == codes.size + 1
   }
 }
 
@@ -322,6 +340,32 @@ test "a cut or damaged stream fails where the model stops" (size: AlphabetSize, 
     cut = whole.first_chars(pair.rng.below(whole.char_count() + 1))
     pair.read(cut)
     for damage in ["#", pair.random_text(longest)] {
+      pair.read(cut + damage)
+      pair.read(cut + damage + whole[cut.size..])
+    }
+  })
+}
+
+// Scatters spaces and hyphens through the text, but none that's a symbol.
+fn Pair.grouped(edit self, text: Str) -> Text {
+  groupers = @model.groupers()
+  var characters = text.char_list()
+  for _ in 0..@rng.below(characters.size + 3) {
+    grouper = @rng.choice(groupers) else break
+    characters.insert(@rng.below(characters.size + 1), grouper)
+  }
+
+  Text.from_chars(characters)
+}
+
+test "a grouped stream is read as the model would, whatever the alphabet" (seed: Int) {
+  after_each_change_in(each(all_symbols, "1", ".-", "é ", "- →"), seed, (edit pair) => {
+    run = pair.random_run()
+    whole = pair.grouped(run.join(""))
+    expect pair.book.read(whole).map(entry => "{entry.code}") == run
+
+    cut = whole.first_chars(pair.rng.below(whole.char_count() + 1))
+    for damage in ["", "\t", pair.grouped(pair.random_text(longest))] {
       pair.read(cut + damage)
       pair.read(cut + damage + whole[cut.size..])
     }
@@ -411,7 +455,7 @@ fn Pair.expect_suggestions(edit self, codes: [Text]) {
 }
 
 test "suggestions of one length fill a new book in the model's order" {
-  var pair = Pair.new(each(1, 2, 3, 4), 0)
+  var pair = Pair.new(all_symbols.first_chars(each(1, 2, 3, 4)), 0)
   pair.expect_suggestions(pair.model.free_codes(each(1..=longest)))
 }
 
