@@ -29,6 +29,8 @@ expect_growth hand_out_codes_in_busy_blocks 1000 6
 expect_growth fill_a_wide_block 1000 6
 expect_growth work_among_many_reserved_blocks 1000 6
 expect_growth renumber_into_a_busy_block 500 6
+expect_growth read_grouped_streams 1000 6
+expect_growth read_on_after_each_failure 1000 6
 
 # Multiplying big numbers of four times the size takes nine times the work.
 expect_growth count_beside_a_long_code 8000 10

@@ -101,6 +101,28 @@ fn try_blocks() {
   check(book.reserved_prefixes() == ["22"], "its reservation to move too")
 }
 
+fn try_grouped_streams() {
+  var book = CodeBook<Int>.new("0123456789")
+  for number, code in ["0", "200", "201", "911"] { book.insert(code, number) }
+
+  timed("read 200,000 grouped codes", () => {
+    entries = book.read("9-1-1 ".repeat(200_000))
+    check(entries.size == 200_000, "every code to be read")
+    check(entries.all(entry => entry.code == "911" and entry.value == 3), "the stored entry")
+  })
+
+  hyphens = "-".repeat(1_000_000)
+  timed("read a code with a million hyphens", () => {
+    check(book.read("9{hyphens}11").map(entry => "{entry.code}") == ["911"], "one entry")
+  })
+
+  check(book.read(hyphens).is_empty(), "no entries")
+  check(
+    read_error(book, "0{hyphens}9{hyphens}") == :unfinished(1_000_001),
+    "a cut code to be placed",
+  )
+}
+
 fn try_a_long_code() {
   var book = CodeBook<Int>.new("01")
   code = "1".repeat(200_000)
@@ -109,6 +131,7 @@ fn try_a_long_code() {
   check(book.suggest(code.size) == code[1..] + "0", "its neighbor to be suggested")
   check(book.free_count(code.size).count_ones() == code.size, "all but one code to be free")
   check(book.read(code + code).size == 2, "it to be read")
+  check(book.read("1-".repeat(2 * code.size)).size == 2, "it to be read with grouping")
   check(
     read_error(book, code + code[1..]) == :unfinished(code.size),
     "its last symbol to be missed",
@@ -133,6 +156,7 @@ fn try_a_wide_alphabet() {
 fn main() {
   try_a_full_book()
   try_blocks()
+  try_grouped_streams()
   timed("200,000 scattered codes", try_scattered_codes)
   timed("a code of 200,000 symbols", try_a_long_code)
   timed("an alphabet of 20,000 symbols", try_a_wide_alphabet)

@@ -151,3 +151,24 @@ pub fn renumber_into_a_busy_block(size: Size) {
 
   book.renumber("2", "")
 }
+
+// Reads many grouped codes, one long one, and long runs of grouping in every position.
+pub fn read_grouped_streams(size: Size) {
+  var book = CodeBook<Int>.new("0123456789")
+  for code in ["911", "1".repeat(size)] { book.insert(code, 0) }
+  gap = " -".repeat(size)
+  for stream in ["9-1-1 ".repeat(size), "1-".repeat(size), "{gap}9{gap}11{gap}911{gap}"] {
+    _ = book.read(stream)
+  }
+}
+
+// Carries on past each bad code, which is slow if a read looks beyond the one that it fails at.
+pub fn read_on_after_each_failure(size: Size) {
+  var book = CodeBook<Int>.new("0123456789")
+  book.insert("911", 0)
+  stream = "9-1-1 x ".repeat(size)
+  var from: Size = 0
+  for _ in 0..size {
+    _ = book.read(stream[from..]) catch :unknown(at) { from += at + 1 }
+  }
+}
