@@ -6,6 +6,7 @@
 pub module
 
 part blocks, reserving, renumbering, proofs/book, proofs/moves, proofs/order, proofs/runs
+part proofs/grouping
 
 import big
 import ./src/alphabet { Alphabet }
@@ -312,9 +313,9 @@ pub fn CodeBook.read(self, stream: Str) -> List<Entry<Value>> fails ReadError {
   claim never panics
   claim terminates
 
-  // Any run of stored codes, joined together, reads back as the same entries, however it's grouped.
+  // Any run of stored codes reads back as the same entries, whether it's just joined or is grouped.
   claim every run: List<Text> {
-    if @is_run(run, symbols) {
+    if @is_run(run, stream) or @is_run(run, symbols) {
       succeeds and result.size == run.size and every i, entry in result { entry.code == run[i] }
     }
   }
@@ -328,10 +329,22 @@ pub fn CodeBook.read(self, stream: Str) -> List<Entry<Value>> fails ReadError {
   // A failure's offset is where the bad code starts, and its case is true of what's left.
   claim if fails error { @stops_reading(stream, error) }
 
+  proof runs_have_no_grouping(self, stream)
   var entries = List<Entry<Value>>(), code = ""
   var at = @tree.alphabet.skip_grouping(stream, 0)
   while at < stream.size {
+    invariant at <= stream.size and stream.is_boundary(at)
+    invariant at == stream.size or not @is_grouping(stream[at])
+    invariant entries.flat_map(entry => entry.code.bytes) == @ungrouped(stream.bytes[..at])
+    invariant every entry in entries { @holds(entry) }
+    decreases stream.size - at
+
     (start, size) = @tree.start_of_grouped(stream[at..], edit code)
+    proof tree_agrees(self, code)
+    proof entries_make_a_run(self, entries, @ungrouped(stream.bytes[..at]))
+    proof ungrouping_splits(self, stream.bytes[at..], size)
+    proof ungrouping_splits(self, stream.bytes[..at + size], at)
+    proof a_bad_code_spoils_the_stream(self, stream, at)
     match start {
       :code(_) => entries.push(@entry_for(code))
       :unfinished => fail :unfinished(at)
@@ -341,6 +354,7 @@ pub fn CodeBook.read(self, stream: Str) -> List<Entry<Value>> fails ReadError {
     at = @tree.alphabet.skip_grouping(stream, at + size)
   }
 
+  proof entries_make_the_only_run(self, entries, symbols)
   entries
 }
 
@@ -418,14 +432,11 @@ pub spec fn CodeBook.holds(self, entry: Entry<Value>) -> Bool {
   @get(entry.code) is some(value) and identical(value, entry.value)
 }
 
-// The byte is a space (U+0020) or a hyphen (U+002D), and isn't in the alphabet.
-pub spec fn CodeBook.is_grouping(self, byte: u8) -> Bool {
-  (byte == 0x20 or byte == 0x2d) and not @symbols().has(Char(byte))
-}
+// The byte is a space or a hyphen that isn't in the alphabet.
+pub spec fn CodeBook.is_grouping(self, byte: u8) -> Bool { @tree.alphabet.is_grouping_byte(byte) }
 
-pub spec fn CodeBook.ungrouped(self, stream: [u8]) -> [u8] {
-  stream.filter(byte => not @is_grouping(byte))
-}
+// The stream without those bytes.
+pub spec fn CodeBook.ungrouped(self, stream: [u8]) -> [u8] { @tree.alphabet.ungrouped(stream) }
 
 // The codes are all stored, and joining them makes the stream.
 pub spec fn CodeBook.is_run(self, codes: [Text], stream: [u8]) -> Bool {
@@ -442,10 +453,7 @@ pub spec fn CodeBook.is_readable(self, stream: [u8]) -> Bool {
 }
 
 pub spec fn CodeBook.stops_reading(self, stream: Str, error: ReadError) -> Bool {
-  at = match error {
-    :unfinished(offset) | :unknown(offset) => offset
-  }
-
+  at = offset_of(error)
   if at >= stream.size or not stream.is_boundary(at) or @is_grouping(stream[at]) { return false }
   rest = @ungrouped(stream.bytes[at..])
   @is_readable(@ungrouped(stream.bytes[..at])) and match error {
@@ -455,6 +463,12 @@ pub spec fn CodeBook.stops_reading(self, stream: Str, error: ReadError) -> Bool 
     :unknown(_) => every stored, _ in @values {
       not stored.bytes.starts_with(rest) and not rest.starts_with(stored)
     }
+  }
+}
+
+pub spec fn offset_of(error: ReadError) -> Int {
+  match error {
+    :unfinished(at) | :unknown(at) => at
   }
 }
 

@@ -26,14 +26,19 @@ pub proof fn an_unfinished_stream_can_be_finished(
   stream: Str,
   longer: Str,
   at: Size,
+  code: Str,
 ) {
-  require longer.starts_with(stream)
-  claim if book.read(stream) fails :unfinished(at) and book.has(longer[at..]) {
+  require longer.starts_with(stream), book.has(code)
+  claim if book.read(stream) fails :unfinished(at)
+      and (longer[at..] == code or book.ungrouped(longer[at..]) == code.bytes) {
     book.read(longer) succeeds
   }
 
-  if book.read(stream) fails :unfinished(at) and book.has(longer[at..]) {
-    codebook.a_code_can_follow(book, stream.bytes[..at], longer[at..])
+  codebook.codes_have_no_grouping(book, code)
+  if book.read(stream) fails :unfinished(at) and book.ungrouped(longer[at..]) == code.bytes {
+    codebook.ungrouping_splits(book, longer, at)
+    prove longer.bytes[..at] == stream.bytes[..at]
+    codebook.a_code_can_follow(book, book.ungrouped(stream.bytes[..at]), code)
   }
 }
 
@@ -48,16 +53,47 @@ pub proof fn an_unknown_code_stays_unknown(
   claim if book.read(stream) fails :unknown(at) { book.read(longer) fails :unknown(at) }
 
   if book.read(stream) fails :unknown(at) {
-    end = if book.read(longer) fails :unfinished(offset) | :unknown(offset) {
-      offset
-    } else {
-      longer.size
+    codebook.a_longer_stream_stops_alike(book, stream, longer, at)
+    if book.read(longer) returns entries {
+      codebook.entries_make_a_run(book, entries, book.ungrouped(longer))
+      codebook.a_bad_code_spoils_the_stream(book, longer, at)
     }
 
-    if book.read(longer) returns entries { codebook.entries_make_a_run(book, entries, longer) }
-    if at < end { codebook.a_code_lies_between(book, longer, at, end) }
-    if end < at { codebook.a_code_lies_between(book, longer, end, at) }
-    prove at == end  // Neither read stops where a stored code starts.
+    if book.read(longer) fails error {
+      codebook.stops_agree(book, longer, :unknown(at), longer, error)
+      codebook.a_symbol_has_one_offset(book, longer, at, codebook.offset_of(error))
+    }
+  }
+}
+
+// However a number is grouped, it reads as the same entries, or fails in the same way at the same
+// code, which is the one that has the same symbols before it.
+pub proof fn grouping_makes_no_difference(book: CodeBook<Int>, a: Str, b: Str) {
+  require book.ungrouped(a) == book.ungrouped(b)
+  claim if book.read(a) returns entries {
+    book.read(b) returns others and others.size == entries.size and every i, entry in entries {
+      others[i].code == entry.code and others[i].value == entry.value
+    }
+  }
+
+  claim if book.read(a) fails :unfinished(in_a) {
+    book.read(b) fails :unfinished(in_b) and book.ungrouped(a[..in_a]) == book.ungrouped(b[..in_b])
+  }
+
+  claim if book.read(a) fails :unknown(in_a) {
+    book.read(b) fails :unknown(in_b) and book.ungrouped(a[..in_a]) == book.ungrouped(b[..in_b])
+  }
+
+  if book.read(a) returns entries {
+    codebook.entries_make_a_run(book, entries, book.ungrouped(a))
+  }
+
+  if book.read(b) returns entries {
+    codebook.entries_make_a_run(book, entries, book.ungrouped(b))
+  }
+
+  if book.read(a) fails in_a and book.read(b) fails in_b {
+    codebook.stops_agree(book, a, in_a, b, in_b)
   }
 }
 

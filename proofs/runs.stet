@@ -64,6 +64,7 @@ proof fn runs_begin_alike<Value: Owned>(
   require book.is_run(short, start), book.is_run(long, whole), whole.starts_with(start)
   decreases short.size
   claim short.size <= long.size and book.is_run(long[short.size..], whole[start.size..])
+  claim long[..short.size] == short
 
   if start.size > 0 {
     run_starts_with_its_first_code(book, short, start)
@@ -95,5 +96,28 @@ internal proof fn a_code_lies_between<Value: Owned>(
   } by {
     runs_begin_alike(book, short, stream[..from], long, stream[..to])
     run_starts_with_its_first_code(book, long[short.size..], stream[..to][from..])
+  }
+}
+
+proof fn entries_make_the_only_run<Value: Owned>(
+  book: CodeBook<Value>,
+  entries: [Entry<Value>],
+  stream: [u8],
+) {
+  require entries.size <= Size.max_items(), every entry in entries { book.holds(entry) }
+  require entries.flat_map(entry => entry.code.bytes) == stream
+  claim every run: List<Text> {
+    if book.is_run(run, stream) {
+      entries.size == run.size and every i, entry in entries { entry.code == run[i] }
+    }
+  }
+
+  codes = entries.map(entry => entry.code)
+  flat_map_same(codes, code => code.bytes, entries, entry => entry.code.bytes)
+  prove book.is_run(codes, stream)
+  prove every run: List<Text> {
+    if book.is_run(run, stream) { run == codes }
+  } by {
+    runs_begin_alike(book, run, stream, codes, stream)
   }
 }

@@ -66,8 +66,20 @@ pub fn Alphabet.is_grouping(self, character: Char) -> Bool {
 // Returns the offset of the first character at or after `from` that isn't grouping, or else the
 // text's size.
 pub fn Alphabet.skip_grouping(self, text: Str, from: Size) -> Size {
+  proved require text.is_boundary(from)
+  claim from <= result <= text.size and text.is_boundary(result)
+  claim result == text.size or not @is_grouping_byte(text[result])
+  claim @ungrouped(text.bytes[..result]) == @ungrouped(text.bytes[..from])
+
   var at = from
-  while at < text.size and @is_grouping(Char(text[at])) { at += 1 }
+  while at < text.size and @is_grouping(Char(text[at])) {
+    invariant from <= at <= text.size and text.is_boundary(at)
+    invariant @ungrouped(text.bytes[..at]) == @ungrouped(text.bytes[..from])
+    decreases text.size - at
+
+    at += 1
+  }
+
   at
 }
 
@@ -102,6 +114,48 @@ pub spec fn is_true_of(symbols: [Char], reason: AlphabetError) -> Bool {
 // The key has the position in the alphabet of each of the word's symbols.
 pub spec fn Alphabet.spells(self, key: [Size], word: [Char]) -> Bool {
   key.size == word.size and every at, rank in key { @symbols.find(word[at]) == rank }
+}
+
+// The byte is a space (U+0020) or a hyphen (U+002D), and isn't one of the symbols.
+pub spec fn Alphabet.is_grouping_byte(self, byte: u8) -> Bool {
+  (byte == 0x20 or byte == 0x2d) and not @symbols.has(Char(byte))
+}
+
+pub spec fn Alphabet.ungrouped(self, text: [u8]) -> [u8] {
+  text.filter(byte => not @is_grouping_byte(byte))
+}
+
+pub proof fn ungrouping_splits(alphabet: Alphabet, text: [u8], at: Int) {
+  require 0 <= at <= text.size
+  claim alphabet.ungrouped(text) == alphabet.ungrouped(text[..at]) + alphabet.ungrouped(text[at..])
+
+  filter_join(text[..at], text[at..], byte => not alphabet.is_grouping_byte(byte))
+}
+
+// No byte of a longer character looks like a space or a hyphen, so a character stays or goes whole.
+pub proof fn ungrouping_takes_a_character(alphabet: Alphabet, text: Str, at: Int, character: Char) {
+  spec encoded = "{character}"
+  spec end = at + character.utf8_size()
+
+  require text.is_boundary(at), word_of(text[at..]).first() == character
+
+  claim end <= text.size and text.bytes[at..end] == encoded.bytes and text.is_boundary(end)
+  claim alphabet.ungrouped(text.bytes[..end])
+    == alphabet.ungrouped(text.bytes[..at])
+      + if alphabet.is_grouping(character) { [] } else { encoded.bytes }
+
+  ungrouping_splits(alphabet, text.bytes[..end], at)
+}
+
+pub proof fn symbols_are_not_grouping(alphabet: Alphabet, text: Str) {
+  require every symbol in word_of(text) { alphabet.symbols.has(symbol) }
+  decreases text.size
+  claim every byte in text.bytes { not alphabet.is_grouping_byte(byte) }
+
+  if text.size > 0 {
+    utf8_rest(text)
+    symbols_are_not_grouping(alphabet, text[utf8_width(text[0])..])
+  }
 }
 
 pub proof fn has_no_repeats(alphabet: Alphabet) {
