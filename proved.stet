@@ -36,8 +36,6 @@ pub proof fn an_unfinished_stream_can_be_finished(
 
   codebook.codes_have_no_grouping(book, code)
   if book.read(stream) fails :unfinished(at) and book.ungrouped(longer[at..]) == code.bytes {
-    codebook.ungrouping_splits(book, longer, at)
-    prove longer.bytes[..at] == stream.bytes[..at]
     codebook.a_code_can_follow(book, book.ungrouped(stream.bytes[..at]), code)
   }
 }
@@ -61,7 +59,6 @@ pub proof fn an_unknown_code_stays_unknown(
 
     if book.read(longer) fails error {
       codebook.stops_agree(book, longer, :unknown(at), longer, error)
-      codebook.a_symbol_has_one_offset(book, longer, at, codebook.offset_of(error))
     }
   }
 }

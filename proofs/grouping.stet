@@ -24,8 +24,6 @@ internal proof fn a_bad_code_spoils_the_stream<Value: Owned>(
     any stored, _ in book.values { rest.starts_with(stored) }
   }
 
-  ungrouping_splits(book, stream, at)
-  prove rest.size > 0
   if book.is_readable(done + rest) {
     a_code_lies_between(book, done + rest, done.size, done.size + rest.size)
   }
@@ -48,7 +46,6 @@ proof fn a_run_has_no_grouping<Value: Owned>(book: CodeBook<Value>, codes: [Text
     run_starts_with_its_first_code(book, codes, stream)
     codes_have_no_grouping(book, codes[0])
     a_run_has_no_grouping(book, codes[1..], stream[codes[0].size..])
-    ungrouping_splits(book, stream, codes[0].size)
   }
 }
 
@@ -78,7 +75,6 @@ internal proof fn stops_agree<Value: Owned>(
 
   ungrouping_splits(book, a, offset_of(in_a))
   ungrouping_splits(book, b, offset_of(in_b))
-  prove symbols[..before_a.size] == before_a and symbols[..before_b.size] == before_b
   prove symbols[before_a.size..] == book.ungrouped(a.bytes[offset_of(in_a)..])
   prove symbols[before_b.size..] == book.ungrouped(b.bytes[offset_of(in_b)..])
   if before_a.size < before_b.size {
@@ -101,22 +97,5 @@ internal proof fn a_longer_stream_stops_alike<Value: Owned>(
   require longer.starts_with(stream), book.stops_reading(stream, :unknown(at))
   claim book.stops_reading(longer, :unknown(at))
 
-  prove longer.bytes[..at] == stream.bytes[..at]
-  prove longer.bytes[at..][..stream.size - at] == stream.bytes[at..]
-
   ungrouping_splits(book, longer.bytes[at..], stream.size - at)
-}
-
-internal proof fn a_symbol_has_one_offset<Value: Owned>(
-  book: CodeBook<Value>,
-  stream: [u8],
-  a: Int,
-  b: Int,
-) {
-  require 0 <= a < stream.size, not book.is_grouping(stream[a])
-  require 0 <= b < stream.size, not book.is_grouping(stream[b])
-  require book.ungrouped(stream[..a]) == book.ungrouped(stream[..b])
-  claim a == b
-
-  ungrouping_splits(book, stream[..max(a, b)], min(a, b))
 }

@@ -114,7 +114,6 @@ proof fn entries_make_the_only_run<Value: Owned>(
 
   codes = entries.map(entry => entry.code)
   flat_map_same(codes, code => code.bytes, entries, entry => entry.code.bytes)
-  prove book.is_run(codes, stream)
   prove every run: List<Text> {
     if book.is_run(run, stream) { run == codes }
   } by {

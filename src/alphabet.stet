@@ -128,8 +128,6 @@ pub spec fn Alphabet.ungrouped(self, text: [u8]) -> [u8] {
 pub proof fn ungrouping_splits(alphabet: Alphabet, text: [u8], at: Int) {
   require 0 <= at <= text.size
   claim alphabet.ungrouped(text) == alphabet.ungrouped(text[..at]) + alphabet.ungrouped(text[at..])
-
-  filter_join(text[..at], text[at..], byte => not alphabet.is_grouping_byte(byte))
 }
 
 // No byte of a longer character looks like a space or a hyphen, so a character stays or goes whole.
@@ -153,7 +151,6 @@ pub proof fn symbols_are_not_grouping(alphabet: Alphabet, text: Str) {
   claim every byte in text.bytes { not alphabet.is_grouping_byte(byte) }
 
   if text.size > 0 {
-    utf8_rest(text)
     symbols_are_not_grouping(alphabet, text[utf8_width(text[0])..])
   }
 }
