@@ -18,7 +18,7 @@ fn main() {
   plan.lengthen("0", "0")  // Reception is now 00, and 01 to 09 are free.
   Console.print("{plan.free_count(2)}")  // 98
 
-  for entry in plan.read("91000911") {
+  for entry in plan.read("910 00 9-1-1") {
     Console.print("{entry.code} {entry.value}")  // 910 Kitchen, 00 Reception, 911 Emergency
   }
 
@@ -45,7 +45,12 @@ demo/main.stet goes on to take a call one key at a time. Build it with `stet bui
 | `free_count(length)` | Returns how many codes of that length are free, as a `big.Nat`. |
 | `lengthen(code, suffix)` | Moves a value to `code + suffix` and returns that, which frees the other ways to continue `code`. |
 | `recognize(input)` | Returns `:found(entry)` for the code that the input starts with, `:unfinished` if more symbols could make one, or else `:unknown`. |
-| `read(stream)` | Splits a whole stream into entries, or fails with `:unfinished(at)` or `:unknown(at)`, where `at` is the byte offset of the bad code. |
+| `read(stream)` | Splits a whole stream into entries, passing over any grouping, or fails with `:unfinished(at)` or `:unknown(at)`, where `at` is the byte offset of the bad code. |
+
+## Grouping
+`read` takes numbers as people write them, so "911-200 0" reads as "9112000" does. Any number of ordinary spaces and hyphens (U+0020 and U+002D) may come before, between, inside or after the codes. Each entry has its code as it's stored. A failure's offset counts bytes in the text that you gave, and points at the first character of the bad code.
+
+A space or a hyphen that's in the book's alphabet is a symbol, and not grouping. So with the alphabet `.-`, only spaces group. Every other call, including `recognize`, takes its text exactly as it's given.
 
 ## Blocks
 A block is every code that begins with a prefix, the prefix itself included. The empty prefix means the whole book, and lengths include the prefix. A prefix with a symbol outside the alphabet has no entries and no free codes.
@@ -64,6 +69,8 @@ A code in a reserved block is suggested only if you ask with a prefix that begin
 ## Costs
 Calls that take or return one code need time in proportion to its length, on average, and don't search the other codes or the alphabet. Suggesting and inserting a million six-digit codes takes about a second. Naming the code that a refused one clashes with may have to pass over reserved blocks that are empty.
 
+`read` takes time in proportion to the stream's length, and looks no further than a bad code.
+
 The first `suggest_in` for a block takes time in proportion to the block's size, and leaves an index that lasts until the block is empty. Later ones don't search it, so handing out 100,000 codes in a block of a million takes about half a second. Each indexed block takes memory, and adds a little to every change inside it.
 
 `entries_in`, `reserve`, `release` and `renumber` visit the whole block, and so does `free_count_in` unless the block has an index. For a million entries, renumbering takes about five seconds, and the others a second or so.
@@ -77,8 +84,9 @@ There's no limit on a length. Suggestions and counts grow with the length that y
 - `insert` accepts a code exactly when it isn't empty, is in the alphabet, clashes with no stored code and swallows no reserved block. The reason for a refusal is true. A clash names a stored code that the new one does clash with, and a reserved prefix is named only if there's no clash. `refusal` gives the same answer beforehand.
 - `free_count` is the number of codes of that length that `insert` would accept, and `free_count_in` is the number of those that are in the block.
 - A suggestion is a free code of that length in the block that was asked for, and comes from a reserved block only if it was asked for inside that. There's one whenever there's such a code, and no other such code would leave more codes free in the book at any length. `suggest_in` changes no entry.
-- Any run of stored codes, joined together, reads back as the same codes with their own values. Whatever `read` returns joins up to the whole stream.
-- When `read` fails, `stream[..at]` can be read, and no stored code starts at `at`. After `:unfinished`, some stored code begins with what's left, and completing any such code makes the stream readable. After `:unknown`, it fails the same way whatever is added.
+- Any run of stored codes, joined together, reads back as the same codes with their own values, with or without grouping. Whatever `read` returns joins up to the whole stream, less its grouping.
+- Two streams that differ only in their grouping read as the same entries, or fail in the same way after the same symbols.
+- When `read` fails, `stream[..at]` can be read, and the character at `at` isn't grouping. No stored code starts there, however it's grouped. After `:unfinished`, some stored code begins with the symbols that are left, and completing any such code makes the stream readable. After `:unknown`, it fails the same way whatever is added.
 - `recognize` finds a code exactly when the input starts with one, and otherwise says `:unfinished` exactly when the input begins one.
 - `entries` lists each stored code once, with its own value, and `entries_in` does that for just the block's. `reserved_prefixes` lists each reserved prefix once. Where any two in a list first differ, the one that's listed earlier has the earlier symbol of the alphabet.
 - `insert`, `remove` and `lengthen` leave every other entry alone, keep `size` right, and change nothing if they're refused. A removed code is free again.
