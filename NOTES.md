@@ -29,5 +29,5 @@
 - A code that equals a reserved prefix doesn't swallow that block. It's the block's only entry.
 - Renumbering a block that lies inside a reserved one leaves the reservation where it is, so entries can move into and out of reserved blocks.
 - Removing codes doesn't give all of their memory back. The book keeps it for later codes.
-- `read` passes over any spaces (U+0020) and hyphens (U+002D) that aren't in the alphabet, and no other call does. Any other character outside the alphabet makes the code that it's in `:unknown`.
+- A character that is neither a symbol nor grouping, such as a tab or an en dash, makes the code that it's in `:unknown` to `read`.
 - Empty input is `:unfinished` to `recognize`, unless the book has no entries, when all input is `:unknown`.
