@@ -80,27 +80,44 @@ The first `suggest_in` for a block takes time in proportion to the block's size,
 There's no limit on a length. Suggestions and counts grow with the length that you ask for, so limit one that comes from outside.
 
 ## What's proved
-- No stored code ever begins another or swallows a reserved block, and no two reserved blocks overlap.
-- `insert` accepts a code exactly when it isn't empty, is in the alphabet, clashes with no stored code and swallows no reserved block. The reason for a refusal is true. A clash names a stored code that the new one does clash with, and a reserved prefix is named only if there's no clash. `refusal` gives the same answer beforehand.
+Two codes *clash*, and two reserved prefixes *overlap*, if they're equal or one begins the other. A code *swallows* a reserved block if it begins that block's prefix and is shorter.
+
+Always:
+- No two stored codes clash, no stored code swallows a reserved block, and no two reserved blocks overlap.
+- The reason for any refusal is true, and a refused call changes nothing.
+- The calls below all end, and don't panic. That leaves out running out of memory, or out of stack while counting, which goes a call or two deeper each time the length doubles.
+
+Storing and listing:
+- `new` refuses an alphabet exactly when it's empty or repeats a symbol. A book starts with no entries or reservations, and keeps its alphabet.
+- `insert` accepts a code exactly when it isn't empty, is in the alphabet, clashes with no stored code and swallows no reserved block. It names a reserved prefix only if there's no clash. `refusal` gives the same answer beforehand.
+- `lengthen` succeeds exactly when the code is stored and the suffix is one or more symbols of the alphabet. The value moves to the longer code. Every other way to continue the old code is then free, unless it clashes with the longer one.
+- `insert`, `remove` and `lengthen` leave every other entry alone, and keep `size` right. A removed code is free again.
+- `entries` lists each stored code once, with its own value, and `entries_in` does that for just the block's. `reserved_prefixes` lists each reserved prefix once. All three lists are in the alphabet's order.
+
+Counting and suggesting:
 - `free_count` is the number of codes of that length that `insert` would accept, and `free_count_in` is the number of those that are in the block.
-- A suggestion is a free code of that length in the block that was asked for, and comes from a reserved block only if it was asked for inside that. There's one whenever there's such a code, and no other such code would leave more codes free in the book at any length. `suggest_in` changes no entry.
-- Any run of stored codes, joined together, reads back as the same codes with their own values, with or without grouping. Whatever `read` returns joins up to the whole stream, less its grouping.
+- A suggestion is a free code of the length and in the block that you asked for. It comes from a reserved block only if you asked inside that block.
+- You get a suggestion whenever there's such a code, and no other such code would leave more codes free in the book at any length. `suggest_in` changes no entry.
+
+Reading:
+- Any run of stored codes, joined together, reads back as the same codes with their own values, with or without grouping. The codes that `read` returns always join up to the whole stream, less its grouping.
 - Two streams that differ only in their grouping read as the same entries, or fail in the same way after the same symbols.
-- When `read` fails, `stream[..at]` can be read, and the character at `at` isn't grouping. No stored code starts there, however it's grouped. After `:unfinished`, some stored code begins with the symbols that are left, and completing any such code makes the stream readable. After `:unknown`, it fails the same way whatever is added.
-- `recognize` finds a code exactly when the input starts with one, and otherwise says `:unfinished` exactly when the input begins one.
-- `entries` lists each stored code once, with its own value, and `entries_in` does that for just the block's. `reserved_prefixes` lists each reserved prefix once. Where any two in a list first differ, the one that's listed earlier has the earlier symbol of the alphabet.
-- `insert`, `remove` and `lengthen` leave every other entry alone, keep `size` right, and change nothing if they're refused. A removed code is free again.
-- `lengthen` succeeds exactly when the code is stored and the suffix is one or more symbols of the alphabet, and the reason for a refusal is true. The code keeps its value, and any way to continue it in the alphabet is then free, unless that clashes with the longer code.
-- `reserve` succeeds exactly when the prefix isn't empty, is in the alphabet, is swallowed by no stored code and overlaps no reserved prefix. Otherwise it changes nothing, and its reason is true. `release` says whether that prefix was reserved. Each changes just that one reservation, and no entry. Apart from those two, only `renumber` changes what's reserved.
-- `renumber` succeeds exactly when both prefixes are in the alphabet, nothing would become empty, and the end result would have no clash, swallowed block or overlap. It then moves each of the block's entries with its value and each of its reserved prefixes, leaves all others as they were, adds none, and returns the number of entries in the block. If it's refused, it changes nothing, and gives the earliest of those reasons that's true. What it names isn't moving and is in the way, and is a stored code if one is.
-- `new` refuses an alphabet exactly when it's empty or repeats a symbol, and its reason is true. A book starts with no entries or reservations, and keeps its alphabet.
-- All those calls end, and don't panic. That leaves out running out of memory, and the stack that counting uses, which grows by a call or two when the length doubles.
+- When `read` fails, `stream[..at]` can be read, and the character at `at` isn't grouping. No stored code starts there, however it's grouped.
+- After `:unfinished`, some stored code begins with the symbols that are left, and completing any such code makes the stream readable. After `:unknown`, the stream fails the same way whatever is added.
+- `recognize` finds a code exactly when the input starts with one. Otherwise it says `:unfinished` exactly when the input begins a stored code.
+
+Reserving and renumbering:
+- `reserve` succeeds exactly when the prefix isn't empty, is in the alphabet, is swallowed by no stored code and overlaps no reserved prefix. `release` says whether that prefix was reserved.
+- Each of those changes just that one reservation, and no entry. The only other call that changes what's reserved is `renumber`.
+- `renumber` succeeds exactly when both prefixes are in the alphabet, nothing would become empty, and the end result would have no clash, swallowed block or overlap.
+- It moves each of the block's entries with its value, and each of the block's reserved prefixes. It changes nothing else, and returns how many entries the block held.
+- A refused `renumber` gives the first of these that's true: a symbol is outside the alphabet, something would become empty, a stored code is in the way, or a reserved prefix is. The code or prefix that it names isn't one that would move.
 
 The claims are in codebook.stet, blocks.stet, reserving.stet and renumbering.stet, and those that compare several calls are in proved.stet. They're checked for books of Int. The book only moves and lends its values, and never looks inside one. The proofs rely on what Stet's standard library and `big` claim, as about sorting and arithmetic.
 
 ## What's only tested
 - Which of several equally good codes is suggested. That includes filling a block in the alphabet's order, and that the empty prefix gets the same suggestion as `suggest`.
-- Which reason a refusal gives when several are true, apart from the orders above.
+- Which reason a refusal gives when several are true, apart from the orders above. That includes `renumber` reporting a clash before a swallowed block. It also reports a swallowed block before an overlap, which isn't proved, and which the tests can miss.
 - The wording of failures.
 - That a value can be changed through `get`.
 - That another project can import the package and be released, with the example above or with values that can't be copied (test/importer.sh).
