@@ -114,6 +114,18 @@ pub fn hand_out_codes_in_busy_blocks(size: Size) {
   }
 }
 
+// Stores codes by hand, removes them and stores them again, and counts their block after each.
+pub fn count_a_block_as_it_fills(size: Size) {
+  var book = CodeBook<Int>.new("0123456789")
+  for is_storing in [true, false, true] {
+    for number in 0..size {
+      code = "2{number.zero_pad(6)}"
+      if is_storing { book.insert(code, 0) } else { _ = book.remove(code) }
+      _ = book.free_count_in("2", 7)
+    }
+  }
+}
+
 pub fn fill_a_wide_block(size: Size) {
   var book = wide_book(size)
   prefix = "{book.symbols()[1]}"
