@@ -27,6 +27,7 @@ expect_growth ask_after_a_long_code_is_gone 500 6
 expect_growth store_a_long_code_of_one_symbol 500 6
 expect_growth hand_out_codes_in_busy_blocks 1000 6
 expect_growth count_a_block_as_it_fills 250 6
+expect_growth count_blocks_after_any_change 250 6
 expect_growth fill_a_wide_block 1000 6
 expect_growth work_among_many_reserved_blocks 1000 6
 expect_growth renumber_into_a_busy_block 500 6

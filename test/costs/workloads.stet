@@ -126,6 +126,34 @@ pub fn count_a_block_as_it_fills(size: Size) {
   }
 }
 
+// Makes every kind of change at random, in blocks that are never asked for a suggestion. After each
+// one, it counts a block that the change was in and one that it may not have been, at any length.
+pub fn count_blocks_after_any_change(size: Size) {
+  var book = CodeBook<Int>.new("0123456789"), rng = random.new(1)
+  blocks = ["2", "31", "32"]
+  for _ in 0..size {
+    block = blocks[rng.below(blocks.size)]
+    code = block + rng.below(1_000_000).zero_pad(6)
+    if book.refusal(code) is not none { continue }
+
+    book.insert(code, 0)
+    match rng.below(6) {
+      0 => _ = book.remove(code)
+      1 => book.lengthen(code, "5")
+      2 => book.renumber(code, code + "55")
+      3 => {
+        book.reserve(code) catch :overlaps(_) {}
+        if rng.below(2) == 0 { book.release(code) } else { _ = book.remove(code) }
+      }
+      else => {}
+    }
+
+    for prefix in [block.first_chars(rng.below(3)), blocks[rng.below(blocks.size)]] {
+      _ = book.free_count_in(prefix, rng.below(12))
+    }
+  }
+}
+
 pub fn fill_a_wide_block(size: Size) {
   var book = wide_book(size)
   prefix = "{book.symbols()[1]}"
