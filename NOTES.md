@@ -6,7 +6,7 @@
 ## Rules that must always hold
 1. No stored code ever begins another.
 2. A code in my alphabet is refused only if it clashes or would swallow a reserved block. I'm told a stored code that it clashes with, or if there's none, a reserved prefix that it would swallow.
-3. The count of free codes at any length, in the book or in a block, is exactly how many of its codes of that length the book would accept.
+3. The count of free codes at any length, in the book or in a block, is exactly how many of its codes of that length the book would accept, however I count and whatever has changed since I last did. Counting changes no entry and no reservation.
 4. A suggested code is free and in the block that I asked for, and no other code that could have been suggested would leave more codes free at any length. I get one whenever there is one.
 5. Any run of stored codes, joined together, reads back as the same entries.
 6. A change touches only the entry or the block that I named, a lengthened code keeps its value, and a refused change does nothing.
@@ -22,7 +22,7 @@
 ## Other rules
 - The empty text is never a code, so at length 0 the free count is 0 and there's no suggestion.
 - An alphabet of one symbol is allowed, and has room for one code at a time.
-- Which of several equally good codes is suggested depends on the order of earlier calls. The same calls always give the same suggestions. Once a suggestion parts from the stored codes and reserved prefixes, it takes the earliest symbols of the alphabet that it may.
+- Which of several equally good codes is suggested depends on the order of earlier calls, including `indexed_free_count_in`. The same calls always give the same suggestions. Once a suggestion parts from the stored codes and reserved prefixes, it takes the earliest symbols of the alphabet that it may.
 - Suggestions of one length fill a block in the alphabet's order, if it starts with no entries and no smaller reserved blocks. Just after a code outside the reserved blocks is lengthened by one symbol, whole-book suggestions of its new length fill its family first.
 - If a call could be refused for several reasons, an empty text or the first symbol from outside the alphabet is reported before a clash or a code that isn't stored. Reserving reports a stored code that swallows the block before an overlap.
 - A refused renumbering reports a symbol (the old prefix's before the new one's), an empty code or prefix, a clash, a swallowed block, and then an overlap, in that order. It may name any obstacle of the earliest kind.

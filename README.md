@@ -58,11 +58,14 @@ A block is every code that begins with a prefix, the prefix itself included. The
 | Call | What it does |
 |-|-|
 | `entries_in(prefix)`, `free_count_in(prefix, length)` | List the block's entries in the alphabet's order, and count its free codes. |
-| `suggest_in(prefix, length)` | Suggests a code in the block, or returns none. It needs a book that you can edit, since it keeps an index of the block, but it changes no entry. |
+| `indexed_free_count_in(prefix, length)` | Gives the same count, and is quick to repeat however many codes the block holds. It needs a book that you can edit, since it keeps an index of the block, but it changes no entry or reservation. |
+| `suggest_in(prefix, length)` | Suggests a code in the block, or returns none. It keeps that index too, so it needs a book that you can edit, but it changes no entry. |
 | `reserve(prefix)` | Reserves the block, whose entries stay. It fails with `:empty`, `:unknown_symbol(symbol)`, `:swallowed_by(stored_code)` or `:overlaps(reserved_prefix)`. |
 | `release(prefix)` | Releases the block, and returns whether that exact prefix was reserved. |
 | `reserved_prefixes()` | Lists them in the alphabet's order. |
 | `renumber(from, to)` | Puts `to` in place of `from` in every code and reserved prefix that begins with `from`, and returns how many entries the block held. It fails with `:unknown_symbol(symbol)`, with `:empty` if a code or a prefix would become empty, or with `:stored(code)` or `:reserved(prefix)` for one that isn't moving and is in the way. |
+
+Use `indexed_free_count_in` for a block that you count again and again, as to show how full it is. Use `free_count_in` to count a block once, to count many blocks that lie inside one another, or where you can't edit the book. It keeps nothing, and is just as quick while the block has an index.
 
 A code in a reserved block is suggested only if you ask with a prefix that begins with the reserved one. It can still be stored by hand, and is counted as free. A code that begins a longer reserved prefix would swallow that block, so it isn't free. `read`, `recognize` and `size` ignore reservations.
 
@@ -71,7 +74,7 @@ Calls that take or return one code need time in proportion to its length, on ave
 
 `read` takes time in proportion to the stream's length, and looks no further than a bad code.
 
-The first `suggest_in` for a block takes time in proportion to the block's size, and leaves an index that lasts until the block is empty. Later ones don't search it, so handing out 100,000 codes in a block of a million takes about half a second. Each indexed block takes memory, and adds a little to every change inside it.
+The first `suggest_in` or `indexed_free_count_in` for a block takes time in proportion to the block's size, and leaves an index that lasts until the block is empty. Later ones don't search it. So handing out 100,000 codes in a block of a million takes about half a second, and counting a block after each of 300,000 changes takes less. Each index takes memory in proportion to its block's size, even if it's inside another, and adds a little to every change inside it.
 
 `entries_in`, `reserve`, `release` and `renumber` visit the whole block, and so does `free_count_in` unless the block has an index. For a million entries, renumbering takes about five seconds, and the others a second or so.
 
@@ -95,9 +98,10 @@ Storing and listing:
 - `entries` lists each stored code once, with its own value, and `entries_in` does that for just the block's. `reserved_prefixes` lists each reserved prefix once. All three lists are in the alphabet's order.
 
 Counting and suggesting:
-- `free_count` is the number of codes of that length that `insert` would accept, and `free_count_in` is the number of those that are in the block.
+- `free_count` is the number of codes of that length that `insert` would accept, and `free_count_in` and `indexed_free_count_in` are the number of those that are in the block, whatever has changed since it was last counted.
 - A suggestion is a free code of the length and in the block that you asked for. It comes from a reserved block only if you asked inside that block.
-- You get a suggestion whenever there's such a code, and no other such code would leave more codes free in the book at any length. `suggest_in` changes no entry.
+- You get a suggestion whenever there's such a code, and no other such code would leave more codes free in the book at any length.
+- `suggest_in` and `indexed_free_count_in` change no entry and no reservation.
 
 Reading:
 - Any run of stored codes, joined together, reads back as the same codes with their own values, with or without grouping. The codes that `read` returns always join up to the whole stream, less its grouping.

@@ -26,7 +26,9 @@ pub fn CodeBook.entries_in(self, prefix: Str) -> List<Entry<Value>> {
   @in_order(codes).map(code => @entry_for(code))
 }
 
-// Returns exactly how many of the block's codes of this length `insert` would accept.
+// Returns exactly how many of the block's codes of this length `insert` would accept. This visits
+// the whole block unless it has an index, so use `indexed_free_count_in` to count one again and
+// again.
 pub fn CodeBook.free_count_in(self, prefix: Str, length: Size) -> big.Nat {
   claim never panics except ["deep recursion"]  // Counting and multiplying both recurse on halves.
   claim terminates
@@ -35,6 +37,19 @@ pub fn CodeBook.free_count_in(self, prefix: Str, length: Size) -> big.Nat {
   proof block_counts_agree(self, word_of(prefix), length)
   if @tree.alphabet.first_unknown(prefix) is not none { return big.Nat.zero() }
   @tree.free_count_in(prefix, length)
+}
+
+// Returns the same count as `free_count_in`, and is quick to call again however many codes the
+// block holds. It changes no entry, and edits the book only to index the block when it's first
+// asked.
+pub fn CodeBook.indexed_free_count_in(edit self, prefix: Str, length: Size) -> big.Nat {
+  claim never panics except ["deep recursion"]
+  claim terminates
+  claim identical(@values, old @values)
+  claim result.value() == @free_words(length).count(word => word_of(prefix).is_prefix_of(word))
+
+  @tree.index_block(prefix)
+  @free_count_in(prefix, length)
 }
 
 // Returns a free code of this length in the block, or none if there isn't one to suggest. A code in

@@ -1,4 +1,5 @@
-// Keeps an index of openings for the whole tree, and for each block that has been asked for codes.
+// Keeps an index of openings for the whole tree, and for each block that has been asked for codes
+// or for an indexed count.
 //
 // An index for every block would slow down every change, and be quadratic in a long code's length.
 

@@ -41,6 +41,7 @@ fn main() {
   book.reserve("a")
   Console.print("{book.renumber("", "b")} {book.reserved_prefixes().join(" ")}")
   Console.print("{book.release("ba")} {book.free_count_in("bb", 3)}")
+  Console.print("{book.indexed_free_count_in("b", 3)}")
 }
 END
-expect_output 'ba 3.5' 'a 1.5' 'found ba' 'removed 1.5' 'false 1 2' '1 ba' 'true 1'
+expect_output 'ba 3.5' 'a 1.5' 'found ba' 'removed 1.5' 'false 1 2' '1 ba' 'true 1' 3

@@ -101,6 +101,18 @@ fn try_blocks() {
   check(book.reserved_prefixes() == ["22"], "its reservation to move too")
 }
 
+fn try_counting_a_block() {
+  var book = CodeBook<Int>.new("0123456789")
+  for is_storing in [true, false, true] {
+    for number in 0..100_000 {
+      code = "{2_000_000 + number}"
+      if is_storing { book.insert(code, 0) } else { _ = book.remove(code) }
+      expected = if is_storing { 999_999 - number } else { 900_001 + number }
+      check(book.indexed_free_count_in("2", 7).to_u64() == u64(expected), "an exact count")
+    }
+  }
+}
+
 fn try_grouped_streams() {
   var book = CodeBook<Int>.new("0123456789")
   for number, code in ["0", "200", "201", "911"] { book.insert(code, number) }
@@ -156,6 +168,7 @@ fn try_a_wide_alphabet() {
 fn main() {
   try_a_full_book()
   try_blocks()
+  timed("count a block after each of 300,000 changes", try_counting_a_block)
   try_grouped_streams()
   timed("200,000 scattered codes", try_scattered_codes)
   timed("a code of 200,000 symbols", try_a_long_code)

@@ -43,6 +43,28 @@ test "a block's count is exact beyond 128 bits, and a full block's needs no powe
   expect book.free_count_in(each("0", "05", "2x"), 1 << 56).is_zero()
 }
 
+// Counts block 2 at lengths 1 to 4, in a book that it can't edit.
+fn counts_of(book: CodeBook<Int>) -> Text {
+  [1, 2, 3, 4].map(length => book.free_count_in("2", length).decimal()).join(" ")
+}
+
+fn expect_counts(edit book: CodeBook<Int>, expected: Str) {
+  expect counts_of(book) == expected
+  indexed = [1, 2, 3, 4].map(length => book.indexed_free_count_in("2", length).decimal())
+  expect indexed.join(" ") == expected
+}
+
+test "both ways to count a block follow its changes" {
+  var book = book_of(["200", "201", "210"])
+  expect_counts(edit book, "0 8 97 970")
+  book.reserve("255")
+  expect_counts(edit book, "0 7 97 970")
+  book.lengthen("210", "0")
+  expect_counts(edit book, "0 7 97 979")
+  book.renumber("20", "30")
+  expect_counts(edit book, "0 8 99 999")
+}
+
 test "a suggestion stays in its block" {
   var book = hotel()
   expect book.suggest_in("21", 3) == "211" and book.suggest_in("3", 3) == "300"

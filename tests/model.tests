@@ -388,6 +388,21 @@ test "a block's count is the number of its free codes" (size: AlphabetSize, seed
   })
 }
 
+// There are few enough blocks that most are counted again after other changes.
+test "a block's indexed count is exact, and changes nothing" (size: AlphabetSize, seed: Int) {
+  after_each_change(size, seed, (edit pair) => {
+    prefix = pair.random_prefix()
+    length = pair.rng.below(longest + 2)
+    expected = u64(pair.model.free_codes(length).count(code => code.starts_with(prefix)))
+    expect pair.book.indexed_free_count_in(prefix, length).to_u64() == expected
+    expect pair.book.free_count_in(prefix, length).to_u64() == expected
+
+    expect pair.book.size() == pair.model.values.size
+    for code, value in pair.model.values { expect pair.book.get(code) == value }
+    expect Set.of(pair.book.reserved_prefixes()) == Set.of(pair.model.reserved)
+  })
+}
+
 // Returns how many codes of each length would be free, once this one was stored.
 fn counts_after(code: Str, free_by_length: [List<Text>]) -> List<Int> {
   free_by_length.map(

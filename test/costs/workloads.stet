@@ -121,7 +121,7 @@ pub fn count_a_block_as_it_fills(size: Size) {
     for number in 0..size {
       code = "2{number.zero_pad(6)}"
       if is_storing { book.insert(code, 0) } else { _ = book.remove(code) }
-      _ = book.free_count_in("2", 7)
+      _ = book.indexed_free_count_in("2", 7)
     }
   }
 }
@@ -149,7 +149,7 @@ pub fn count_blocks_after_any_change(size: Size) {
     }
 
     for prefix in [block.first_chars(rng.below(3)), blocks[rng.below(blocks.size)]] {
-      _ = book.free_count_in(prefix, rng.below(12))
+      _ = book.indexed_free_count_in(prefix, rng.below(12))
     }
   }
 }
