@@ -43,6 +43,12 @@ test "a block's count is exact beyond 128 bits, and a full block's needs no powe
   expect book.free_count_in(each("0", "05", "2x"), 1 << 56).is_zero()
 }
 
+test "a block that's deep inside a long code is counted" {
+  book = book_of(["1".repeat(2000)])
+  expect book.free_count_in("1".repeat(1997), 2000).to_u64() == 999
+  expect book.free_count_in("1".repeat(1999), 2000).to_u64() == 9
+}
+
 // Counts block 2 at lengths 1 to 4, in a book that it can't edit.
 fn counts_of(book: CodeBook<Int>) -> Text {
   [1, 2, 3, 4].map(length => book.free_count_in("2", length).decimal()).join(" ")

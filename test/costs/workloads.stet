@@ -77,6 +77,14 @@ pub fn count_beside_a_long_code(size: Size) {
   _ = book.free_count(size)
 }
 
+// An index that stayed behind for each of these blocks would take quadratic memory.
+pub fn count_at_each_prefix(size: Size) {
+  var book = CodeBook<Int>.new("0123456789")
+  code = "1".repeat(size)
+  book.insert(code, 0)
+  for length in 0..=size { _ = book.free_count_in(code[..length], size) }
+}
+
 // Makes every call on random long codes that part ways at different depths.
 pub fn mix_calls_on_long_codes(size: Size) {
   var book = wide_book(10), rng = random.new(1)
