@@ -9,7 +9,7 @@
 3. The count of free codes at any length, in the book or in a block, is exactly how many of its codes of that length the book would accept, however I count and whatever has changed since I last did. Counting changes no entry and no reservation.
 4. A suggested code is free and in the block that I asked for, and no other code that could have been suggested would leave more codes free at any length. I get one whenever there is one.
 5. Any run of stored codes, joined together, reads back as the same entries.
-6. A change touches only the entry or the block that I named, a lengthened code keeps its value, and a refused change does nothing.
+6. A change touches only the entry or the block that I named, a lengthened code keeps its value, and a refused change does nothing to the book.
 7. The reason that I'm given for any refusal is true.
 8. If a stream can't be read, I'm told where its bad code starts, after any grouping, and I can read my own text up to there. It's `:unfinished` if more symbols could make it readable, and `:unknown` if none could.
 9. Listing the book, a block or the reserved prefixes gives me each one once, in the alphabet's order.

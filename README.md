@@ -36,7 +36,7 @@ demo/main.stet goes on to take a call one key at a time. Build it with `stet bui
 | Call | What it does |
 |-|-|
 | `CodeBook<Value>.new(symbols)` | Makes an empty book. Each Unicode code point of the text is a symbol. It fails if there are none, or one is repeated. |
-| `insert(code, value)` | Stores a value, or fails with `:clash(stored_code)`, `:swallows(reserved_prefix)`, `:unknown_symbol(symbol)` or `:empty`. A stored code clashes with itself. |
+| `insert(code, value)` | Stores a value, or fails with `:clash(stored_code)`, `:swallows(reserved_prefix)`, `:unknown_symbol(symbol)` or `:empty`. A stored code clashes with itself. A refused value is dropped. |
 | `refusal(code)` | Returns what `insert` would fail with, or none if the code is free. |
 | `get(code)` | Returns the value, which you can change in place. |
 | `remove(code)` | Frees the code, and returns its value. |
@@ -46,6 +46,8 @@ demo/main.stet goes on to take a call one key at a time. Build it with `stet bui
 | `lengthen(code, suffix)` | Moves a value to `code + suffix` and returns that, which frees the other ways to continue `code`. |
 | `recognize(input)` | Returns `:found(entry)` for the code that the input starts with, `:unfinished` if more symbols could make one, or else `:unknown`. |
 | `read(stream)` | Splits a whole stream into entries, passing over any grouping, or fails with `:unfinished(at)` or `:unknown(at)`, where `at` is the byte offset of the bad code. |
+
+A refused `insert` leaves the book as it was, but it has taken your value, and drops it. So if the value can't be copied, such as a voucher that's a `unique type`, it's gone. To keep it, ask first whether the code is free: if `refusal(code)` is none, `insert` will accept that code.
 
 ## Grouping
 `read` takes numbers as people write them, so "911-200 0" reads as "9112000" does. Any number of ordinary spaces and hyphens (U+0020 and U+002D) may come before, between, inside or after the codes. Each entry has its code as it's stored. A failure's offset counts bytes in the text that you gave, and points at the first character of the bad code.
@@ -87,7 +89,7 @@ Two codes *clash*, and two reserved prefixes *overlap*, if they're equal or one 
 
 Always:
 - No two stored codes clash, no stored code swallows a reserved block, and no two reserved blocks overlap.
-- The reason for any refusal is true, and a refused call changes nothing.
+- The reason for any refusal is true, and a refused call changes nothing in the book. A refused `insert` still drops the value that you gave it.
 - The calls below all end, and don't panic. That leaves out running out of memory, or out of stack while counting, which goes a call or two deeper each time the length doubles.
 
 Storing and listing:

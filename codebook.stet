@@ -171,6 +171,9 @@ pub fn CodeBook.refusal(self, code: Str) -> Refusal? {
 }
 
 // Stores a value under a free code. It never replaces a value, since a code clashes with itself.
+//
+// A refused value is dropped. To keep one that can't be copied, ask `refusal` first whether the
+// code is free.
 pub fn CodeBook.insert(edit self, code: Str, take value: Value) fails Refusal {
   claim never panics
   claim terminates

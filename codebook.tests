@@ -32,6 +32,18 @@ test "a code that equals, begins or extends a stored one is refused, and names i
   expect plan.insert("912", "pizza") succeeds
 }
 
+unique type Voucher { worth: Int }
+
+test "asking first keeps a value that can't be copied for another code" {
+  var book = CodeBook<Voucher>.new("0123456789")
+  book.insert("0", Voucher { worth: 5 })
+  voucher = Voucher { worth: 20 }
+  refusal = book.refusal("01")
+  expect refusal == :clash("0")
+  book.insert(if refusal is none { "01" } else { "1" }, voucher)
+  expect book.remove("1") is some(returned) and returned.worth == 20
+}
+
 test "a code has at least one symbol, and only those of the alphabet" {
   var book = CodeBook<Int>.new("←→")
   expect book.symbols() == ['←', '→']
