@@ -1,8 +1,5 @@
 # Notes
 
-## Open questions
-- **Is a space or a hyphen grouping if it's in the book's alphabet?** The ticket doesn't say, and passing over it would break rule 5: with the alphabet `.-`, the stored code `.-` wouldn't read back. So here it's a symbol, and `read` takes it as it always has. The other of the two still groups, unless it's in the alphabet too. That holds even while no stored code uses the symbol, or else a stream with a removed code, such as `-.`, would silently read as another, `.`. The alternative is to refuse such alphabets, which would break the books that have one.
-
 ## Rules that must always hold
 1. No stored code ever begins another.
 2. A code in my alphabet is refused only if it clashes or would swallow a reserved block. I'm told a stored code that it clashes with, or if there's none, a reserved prefix that it would swallow.

@@ -52,7 +52,7 @@ A refused `insert` leaves the book as it was, but it has taken your value, and d
 ## Grouping
 `read` takes numbers as people write them, so "911-200 0" reads as "9112000" does. Any number of ordinary spaces and hyphens (U+0020 and U+002D) may come before, between, inside or after the codes. Each entry has its code as it's stored. A failure's offset counts bytes in the text that you gave, and points at the first character of the bad code.
 
-A space or a hyphen that's in the book's alphabet is a symbol, and not grouping. So with the alphabet `.-`, only spaces group. Every other call, including `recognize`, takes its text exactly as it's given.
+A space or a hyphen that's in the book's alphabet is a symbol, and not grouping, even while no stored code uses it. The other of the two still groups, unless it's in the alphabet too. So with the alphabet `.-`, only spaces group. Every other call, including `recognize`, takes its text exactly as it's given.
 
 ## Blocks
 A block is every code that begins with a prefix, the prefix itself included. The empty prefix means the whole book, and lengths include the prefix. A prefix with a symbol outside the alphabet has no entries and no free codes.
