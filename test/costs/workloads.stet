@@ -200,6 +200,17 @@ pub fn renumber_into_a_busy_block(size: Size) {
   book.renumber("2", "")
 }
 
+// Tries again and again to move one entry onto a block that holds many.
+pub fn refuse_to_renumber_onto_a_busy_block(size: Size) {
+  var book = CodeBook<Int>.new("0123456789")
+  book.insert("5", 0)
+  for number in 0..size { book.insert("2{number.zero_pad(6)}", 0) }
+  for _ in 0..size {
+    _ = book.renumber("5", "2") catch :stored(_) { continue }
+    panic("expected a clash")
+  }
+}
+
 // Reads many grouped codes, one long one, and long runs of grouping in every position.
 pub fn read_grouped_streams(size: Size) {
   var book = CodeBook<Int>.new("0123456789")
