@@ -32,6 +32,7 @@ expect_growth fill_a_wide_block 1000 6
 expect_growth work_among_many_reserved_blocks 1000 6
 expect_growth renumber_into_a_busy_block 500 6
 expect_growth refuse_to_renumber_onto_a_busy_block 100 6
+expect_growth refuse_to_renumber_whatever_is_in_the_way 50 6
 expect_growth read_grouped_streams 1000 6
 expect_growth read_on_after_each_failure 1000 6
 expect_growth count_at_each_prefix 100 6 memory

@@ -205,9 +205,56 @@ pub fn refuse_to_renumber_onto_a_busy_block(size: Size) {
   var book = CodeBook<Int>.new("0123456789")
   book.insert("5", 0)
   for number in 0..size { book.insert("2{number.zero_pad(6)}", 0) }
-  for _ in 0..size {
-    _ = book.renumber("5", "2") catch :stored(_) { continue }
-    panic("expected a clash")
+  refuse_to_renumber(edit book, "5", "2", size)
+}
+
+// Has one entry refused for many random codes, or for many random reserved prefixes. It starts
+// outside the block that they're in or at some depth inside it, in a narrow or a wide alphabet.
+pub fn refuse_to_renumber_whatever_is_in_the_way(size: Size) {
+  var rng = random.new(1)
+  for width in [10, size] {
+    for depth in 0..4 {
+      for are_reserved in [false, true] {
+        for is_oldest in [false, true] {
+          var book = wide_book(width)
+          to = "{book.symbols()[0]}"
+          from = to.repeat(depth) + "{book.symbols()[1]}"
+          if is_oldest { book.insert(from, 0) }
+          crowd(edit book, to.repeat(max(depth, 1)), from, size, are_reserved, edit rng)
+          if not is_oldest { book.insert(from, 0) }
+          if rng.below(2) == 0 { book.reserve(from) }
+          refuse_to_renumber(edit book, from, to, size)
+        }
+      }
+    }
+  }
+}
+
+// Stores or reserves random texts that begin with the stem, and not with the spared prefix.
+fn crowd(
+  edit book: CodeBook<Int>,
+  stem: Str,
+  spared: Str,
+  count: Size,
+  are_reserved: Bool,
+  edit rng: random.Rng,
+) {
+  for _ in 0..count {
+    symbols = book.symbols()
+    text = stem + Text.from_chars(List.filled_by(4, _ => symbols[rng.below(symbols.size)]))
+    if text.starts_with(spared) { continue }
+    if are_reserved {
+      book.reserve(text) catch :overlaps(_) {}
+    } else {
+      book.insert(text, 0) catch :clash(_) {}
+    }
+  }
+}
+
+fn refuse_to_renumber(edit book: CodeBook<Int>, from: Str, to: Str, times: Size) {
+  for _ in 0..times {
+    _ = book.renumber(from, to) catch :stored(_) | :reserved(_) { continue }
+    panic("expected something to be in the way")
   }
 }
 
