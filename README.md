@@ -80,6 +80,8 @@ The first `suggest_in` or `indexed_free_count_in` for a block takes time in prop
 
 `entries_in`, `reserve`, `release` and `renumber` visit the whole block, and so does `free_count_in` unless the block has an index. For a million entries, renumbering takes about five seconds, and the others a second or so.
 
+For `renumber`, that's the block that moves. A refusal for a clash or a swallowed block takes time for what would move, and not for how much is in its way, though it may pass over empty reserved blocks as `insert` does. A renumbering visits the block that it moves to only if reserved prefixes move, and there's no clash or swallowed block. Then it visits all that's under each of their new prefixes, whether it succeeds or is refused for an overlap.
+
 `free_count` takes about as long as multiplying numbers of its answer's size, and some more for each symbol of the longest stored code or reserved prefix.
 
 There's no limit on a length. Suggestions and counts grow with the length that you ask for, so limit one that comes from outside.

@@ -10,7 +10,7 @@ part proofs/grouping
 
 import big
 import ./src/alphabet { Alphabet }
-import ./src/tree { Tree }
+import ./src/tree { Obstacle, Tree }
 import ./src/words { all_words, word_of }
 
 // Why an alphabet can't be used: it's `:empty`, or has a `:repeated(symbol)`.

@@ -95,13 +95,14 @@ fn moves_of(texts: Set<Text>, from: Str, to: Str) -> List<Move> {
 // the prefixes.
 fn CodeBook.code_in_the_way(self, codes: [Move], prefixes: [Move], from: Str, to: Str) -> Text? {
   proved require @are_code_moves(codes, from, to) and @are_prefix_moves(prefixes, from, to)
+  proved require not @would_empty(from, to)
   claim if result is some(stored) { @is_code_in_the_way(stored, from, to) }
   claim if result is none {
     every stored, _ in @values { not @is_code_in_the_way(stored, from, to) }
   }
 
   for move in codes {
-    if first_outside(@codes_that_clash(move.after), from) is some(stored) { return stored }
+    if @obstacle_to(move, from) is some(:code(stored)) { return stored }
   }
 
   for move in prefixes {
@@ -123,13 +124,21 @@ fn CodeBook.reserved_in_the_way(
   to: Str,
 ) -> Text? {
   proved require @are_code_moves(codes, from, to) and @are_prefix_moves(prefixes, from, to)
+  proved require not @would_empty(from, to)
+  proved require every stored, _ in @values { not @is_code_in_the_way(stored, from, to) }
   claim if result is some(other) { @is_reserved_in_the_way(other, from, to) }
   claim if result is none {
     every other in @reserved { not @is_reserved_in_the_way(other, from, to) }
   }
 
-  for move in codes {
-    if first_outside(@reserved_swallowed_by(move.after), from) is some(other) { return other }
+  for at, move in codes {
+    invariant every other in @reserved {
+      every done in codes[..at] { other.starts_with(from) or not swallows(done.after, other) }
+    }
+
+    obstacle = @obstacle_to(move, from)
+    prove if obstacle is some(:code(stored)) { @is_code_in_the_way(stored, from, to) }
+    if obstacle is some(:reserved(other)) { return other }
   }
 
   for move in prefixes {
@@ -139,11 +148,31 @@ fn CodeBook.reserved_in_the_way(
   none
 }
 
-fn CodeBook.codes_that_clash(self, text: Str) -> Set<Text> {
-  claim every code: Text { result.has(code) == (@has(code) and clashes(code, text)) }
+// Returns a stored code that isn't moving and would clash with this one, or if there's none, a
+// reserved prefix that isn't moving and would be swallowed by it.
+fn CodeBook.obstacle_to(self, move: Move, from: Str) -> Obstacle? {
+  proved require @has(move.before) and move.before.starts_with(from) and not move.after.is_empty()
+  claim if result is some(:code(stored)) {
+    @has(stored) and clashes(stored, move.after) and not stored.starts_with(from)
+  }
 
-  if @code_that_swallows(text) is some(stored) { return Set.of([stored]) }
-  @codes_in(text)
+  claim if result is some(:reserved(other)) {
+    @is_reserved(other) and swallows(move.after, other) and not other.starts_with(from)
+  } by {
+    if result is some(:reserved(other)) { tree_agrees(self, other) }
+  }
+
+  claim result is some(:code(_)) or every stored, _ in @values {
+    if clashes(stored, move.after) { stored.starts_with(from) }
+  }
+
+  claim result is not none or every other in @reserved {
+    if swallows(move.after, other) { other.starts_with(from) }
+  }
+
+  proof tree_agrees(self, from)
+  proof tree_agrees(self, move.after)
+  @tree.find_obstacle_outside(move.after, from)
 }
 
 fn first_outside(texts: Set<Text>, prefix: Str) -> Text? {

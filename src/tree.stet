@@ -7,7 +7,7 @@
 //
 // The nodes are in one list, and nothing recurses, so a code can be of any length.
 
-part indexing, reserving, walking, proofs/shape, proofs/counting, proofs/suggesting
+part indexing, obstacles, reserving, walking, proofs/shape, proofs/counting, proofs/suggesting
 part proofs/code_counts, proofs/indexes, proofs/reserved
 
 import big { Nat }
@@ -278,36 +278,6 @@ pub fn Tree.new(take alphabet: Alphabet) -> Tree {
     code_counts: [0],
     indexes: Map.of_pairs([(root, openings)]),
   }
-}
-
-// Why a text isn't free: it clashes with a code, or begins a longer reserved prefix.
-pub type Obstacle = code(Text) | reserved(Text)
-
-// Returns a code if there's one in the way, and otherwise a reserved prefix.
-pub fn Tree.find_obstacle(self, text: Str) -> Obstacle? {
-  spec word = word_of(text)
-
-  proved require not text.is_empty()
-  claim (result is none) == @is_free(word)
-  claim if result is some(:code(code)) { @has_code(word_of(code)) and clash(word_of(code), word) }
-  claim if result is some(:reserved(prefix)) {
-    @has_reserved(word_of(prefix))
-      and words.swallows(word, word_of(prefix))
-      and every code: List<Char> {
-        if @has_code(code) { not clash(code, word) }
-      }
-  }
-
-  stop = @follow(text)
-  proof free_past_an_opening(self, word, stop)
-  if not @nodes[stop].is_code() and @nodes[stop].depth < text.char_count() { return none }
-
-  leaf = @leaf_under(stop)
-  proof codes_that_clash_are_counted(self, word, stop)
-  var symbols = @symbols_of(leaf)
-  reserved = @nodes[leaf].reserved else return :code(words.text_of(symbols))
-  symbols.push(reserved.value.key_at(0))
-  :reserved(words.text_of(symbols))
 }
 
 // How a text starts: with a code of this length, with only part of one, or with neither.

@@ -1,7 +1,7 @@
 // Tries a book with many codes, a very long code and a very wide alphabet, and prints how long
 // each took.
 
-import codebook { CodeBook, ReadError }
+import codebook { CodeBook, ReadError, RenumberError }
 import random
 
 fn check(is_right: Bool, what: Str) {
@@ -113,6 +113,43 @@ fn try_counting_a_block() {
   }
 }
 
+// Tries a thousand times to renumber a block to 2.
+fn refuse_to_renumber(edit book: CodeBook<Int>, from: Str, is_right: fn(RenumberError) -> Bool) {
+  size = book.size()
+  for _ in 0..1000 {
+    _ = book.renumber(from, "2") catch error {
+      check(is_right(error), "what's in the way to be named")
+      continue
+    }
+
+    panic("expected a refusal")
+  }
+
+  check(book.has(from) and book.size() == size, "nothing to move")
+}
+
+fn try_refused_renumberings() {
+  for (from, count) in [("5", 1_000_000), ("25", 500_000)] {
+    var book = CodeBook<Int>.new("0123456789")
+    book.insert(from, 0)
+    for number in 0..count { book.insert("{2_000_000 + number}", 0) }
+    timed("refuse 1,000 times to renumber {from} onto {count.with_commas()} codes", () => {
+      refuse_to_renumber(edit book, from, error => {
+        error is :stored(code) and code.to_int() is some(number) and 0 <= number - 2_000_000 < count
+      })
+    })
+  }
+
+  var book = CodeBook<Int>.new("0123456789")
+  book.insert("5", 0)
+  for number in 200_000..300_000 { book.reserve("{number}") }
+  timed("refuse 1,000 times to renumber 5 onto 100,000 reserved blocks", () => {
+    refuse_to_renumber(edit book, "5", error => {
+      error is :reserved(prefix) and prefix.to_int() is some(number) and 200_000 <= number < 300_000
+    })
+  })
+}
+
 fn try_grouped_streams() {
   var book = CodeBook<Int>.new("0123456789")
   for number, code in ["0", "200", "201", "911"] { book.insert(code, number) }
@@ -169,6 +206,7 @@ fn main() {
   try_a_full_book()
   try_blocks()
   timed("count a block after each of 300,000 changes", try_counting_a_block)
+  try_refused_renumberings()
   try_grouped_streams()
   timed("200,000 scattered codes", try_scattered_codes)
   timed("a code of 200,000 symbols", try_a_long_code)

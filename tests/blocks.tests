@@ -204,6 +204,27 @@ test "a refused renumbering gives the earliest of its reasons" {
   expect book.renumber("2", "3") fails :stored("315")
 }
 
+test "a block that moves outward is refused only for what stays" {
+  var book = book_of(["255"])
+  book.reserve("255")
+  expect book.renumber("255", "2") == 1 and book.renumber("2", "255") == 1
+
+  // These branch off just beside the block, or further up.
+  other = each("254", "2549", "24", "2499")
+  book.reserve(other)
+  expect book.renumber("255", "2") fails :reserved(named) and named == other
+  code = each("256", "2569", "26", "2699")
+  book.insert(code, 1)
+  expect book.renumber("255", "2") fails :stored(named) and named == code
+}
+
+test "a code can't move outward over the reserved block that it's in" {
+  var book = book_of(["255"])
+  book.reserve("25")
+  expect book.renumber("255", "2") fails :reserved("25")
+  expect book.renumber("255", "25") == 1 and contents(book) == "25=0 [25]"
+}
+
 test "a refused renumbering is explained in words" {
   expect "{RenumberError.unknown_symbol('x')}" == "'x' isn't in the alphabet"
   expect "{RenumberError.empty}" == "a code or a reserved prefix would become empty"

@@ -60,3 +60,15 @@ proof fn a_counted_code_is_below(tree: Tree, id: Int) {
     prove has_code_at(tree.nodes, code, tree.nodes[child].word)
   }
 }
+
+// A block has more codes than one inside it just if it has a code outside that one.
+proof fn more_codes_lie_outside(nodes: [Node], end: Int, outer: [Char], inner: [Char]) {
+  require outer.is_prefix_of(inner)
+  decreases end
+  claim codes_before(nodes, end, outer) >= codes_before(nodes, end, inner)
+  claim (codes_before(nodes, end, outer) > codes_before(nodes, end, inner)) == any id in 0..end {
+    has_code_at(nodes, id, outer) and not has_code_at(nodes, id, inner)
+  }
+
+  if end > 0 { more_codes_lie_outside(nodes, end - 1, outer, inner) }
+}

@@ -33,6 +33,19 @@ proof fn has_a_child_toward(tree: Tree, upper: Int, lower: Int) {
   prove tree.ancestor(lower, tree.nodes[upper].depth) == upper
 }
 
+proof fn all_else_is_under_a_child(tree: Tree, parent: Int) {
+  require tree.is_in_use(parent)
+  claim every id, node in tree.nodes {
+    if tree.is_under(id, parent) and id != parent {
+      tree.nodes[parent].depth < node.depth
+        and tree.nodes[parent].children.get(node.word[tree.nodes[parent].depth]) is some(child)
+        and tree.is_under(id, child)
+    }
+  } by {
+    has_a_child_toward(tree, parent, id)
+  }
+}
+
 spec fn greatest_depth(nodes: [Node]) -> Int {
   opaque
 
