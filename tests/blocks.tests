@@ -204,6 +204,16 @@ test "a refused renumbering gives the earliest of its reasons" {
   expect book.renumber("2", "3") fails :stored("315")
 }
 
+test "a swallowed block is reported before an overlap" {
+  var book = book_of(["20"])
+  for prefix in ["21", "305", "315"] { book.reserve(prefix) }
+  expect book.renumber("2", "3") fails :reserved("305")
+  book.release("305")
+  expect book.renumber("2", "3") fails :reserved("315")
+  book.release("315")
+  expect book.renumber("2", "3") == 1 and contents(book) == "30=0 [31]"
+}
+
 test "a block that moves outward is refused only for what stays" {
   var book = book_of(["255"])
   book.reserve("255")
