@@ -290,6 +290,38 @@ test "any block is renumbered just as the model would" (size: AlphabetSize, seed
   })
 }
 
+// Tries to store or reserve several texts just inside the block.
+fn Pair.crowd(edit self, prefix: Str) {
+  for value in 0..6 {
+    text = prefix + @random_text(2)
+    if @rng.below(3) == 0 { @insert(text, value) } else { @reserve(text) }
+  }
+}
+
+// Two crowded blocks often have several kinds of obstacle at once, which other books seldom do.
+// Clearing each one that's named then brings out the later kinds.
+test "a crowded block is refused for each obstacle in the model's order" (seed: Int) {
+  var pair = Pair.new(all_symbols.first_chars(each(2, 3, 4)), seed)
+  from = pair.random_text(2)
+  to = pair.random_text(2).first_chars(each(0, 1, 2))
+  for prefix in [from, to] { pair.crowd(prefix) }
+  loop {
+    var trial = copy pair
+    trial.renumber(from, to)
+    _ = pair.book.renumber(from, to) catch error {
+      match error {
+        :stored(code) => pair.remove(code)
+        :reserved(prefix) => pair.release(prefix)
+        :empty | :unknown_symbol(_) => return
+      }
+
+      continue
+    }
+
+    return
+  }
+}
+
 test "input is recognized just as the model would" (size: AlphabetSize, seed: Int) {
   after_each_change(size, seed, (edit pair) => {
     input = pair.random_text(longest + 1)
