@@ -15,6 +15,7 @@
 12. No suggestion comes from a reserved block unless I asked inside it, with a prefix that begins with the reserved one.
 13. Renumbering moves every entry of the block with its value, and every reserved prefix in it, and touches no other. Or it's refused, and changes nothing.
 14. However a number is grouped, it reads as the same entries, or fails in the same way at the same code.
+15. A refused renumbering gives the earliest kind of reason that's true, and never names a code or a prefix that would move.
 
 ## Other rules
 - The empty text is never a code, so at length 0 the free count is 0 and there's no suggestion.
@@ -22,7 +23,7 @@
 - Which of several equally good codes is suggested depends on the order of earlier calls, including `indexed_free_count_in`. The same calls always give the same suggestions. Once a suggestion parts from the stored codes and reserved prefixes, it takes the earliest symbols of the alphabet that it may.
 - Suggestions of one length fill a block in the alphabet's order, if it starts with no entries and no smaller reserved blocks. Just after a code outside the reserved blocks is lengthened by one symbol, whole-book suggestions of its new length fill its family first.
 - If a call could be refused for several reasons, an empty text or the first symbol from outside the alphabet is reported before a clash or a code that isn't stored. Reserving reports a stored code that swallows the block before an overlap.
-- A refused renumbering reports a symbol (the old prefix's before the new one's), an empty code or prefix, a clash, a swallowed block, and then an overlap, in that order. It may name any obstacle of the earliest kind.
+- A refused renumbering reports the old prefix's unknown symbol before the new one's. It may name any obstacle of the earliest kind.
 - A code that equals a reserved prefix doesn't swallow that block. It's the block's only entry.
 - Renumbering a block that lies inside a reserved one leaves the reservation where it is, so entries can move into and out of reserved blocks.
 - Removing codes doesn't give all of their memory back. The book keeps it for later codes.

@@ -119,13 +119,13 @@ Reserving and renumbering:
 - Each of those changes just that one reservation, and no entry. The only other call that changes what's reserved is `renumber`.
 - `renumber` succeeds exactly when both prefixes are in the alphabet, nothing would become empty, and the end result would have no clash, swallowed block or overlap.
 - It moves each of the block's entries with its value, and each of the block's reserved prefixes. It changes nothing else, and returns how many entries the block held.
-- A refused `renumber` gives the first of these that's true: a symbol is outside the alphabet, something would become empty, a stored code is in the way, or a reserved prefix is. The code or prefix that it names isn't one that would move.
+- A refused `renumber` gives the first of these that's true: a symbol is outside the alphabet, something would become empty, two codes would clash, a reserved block would be swallowed, or two would overlap. The code or prefix that it names isn't one that would move.
 
 The claims are in codebook.stet, blocks.stet, reserving.stet and renumbering.stet, and those that compare several calls are in proved.stet. They're checked for books of Int. The book only moves and lends its values, and never looks inside one. The proofs rely on what Stet's standard library and `big` claim, as about sorting and arithmetic.
 
 ## What's only tested
 - Which of several equally good codes is suggested. That includes filling a block in the alphabet's order, and that the empty prefix gets the same suggestion as `suggest`.
-- Which reason a refusal gives when several are true, apart from the orders above. That includes `renumber` reporting a clash before a swallowed block. It also reports a swallowed block before an overlap, which isn't proved, and which the tests can miss.
+- Which reason a refusal gives when several are true, apart from the orders above.
 - The wording of failures.
 - That a value can be changed through `get`.
 - That another project can import the package and be released, with the example above or with values that can't be copied (test/importer.sh).

@@ -91,12 +91,13 @@ fn moves_of(texts: Set<Text>, from: Str, to: Str) -> List<Move> {
   moves
 }
 
-// Returns a stored code that isn't moving, and would clash with one of the codes or swallow one of
-// the prefixes.
+// Returns a stored code that isn't moving, and would clash with one of the codes, or failing that,
+// swallow one of the prefixes.
 fn CodeBook.code_in_the_way(self, codes: [Move], prefixes: [Move], from: Str, to: Str) -> Text? {
   proved require @are_code_moves(codes, from, to) and @are_prefix_moves(prefixes, from, to)
   proved require not @would_empty(from, to)
   claim if result is some(stored) { @is_code_in_the_way(stored, from, to) }
+  claim if result is some(stored) { @puts_clashes_first(stored, from, to) }
   claim if result is none {
     every stored, _ in @values { not @is_code_in_the_way(stored, from, to) }
   }
@@ -114,8 +115,8 @@ fn CodeBook.code_in_the_way(self, codes: [Move], prefixes: [Move], from: Str, to
   none
 }
 
-// Returns a reserved prefix that isn't moving, and would be swallowed by one of the codes or
-// overlap one of the prefixes.
+// Returns a reserved prefix that isn't moving, and would be swallowed by one of the codes, or
+// failing that, overlap one of the prefixes.
 fn CodeBook.reserved_in_the_way(
   self,
   codes: [Move],
@@ -127,6 +128,7 @@ fn CodeBook.reserved_in_the_way(
   proved require not @would_empty(from, to)
   proved require every stored, _ in @values { not @is_code_in_the_way(stored, from, to) }
   claim if result is some(other) { @is_reserved_in_the_way(other, from, to) }
+  claim if result is some(other) { @puts_swallowed_first(other, from, to) }
   claim if result is none {
     every other in @reserved { not @is_reserved_in_the_way(other, from, to) }
   }
@@ -374,26 +376,46 @@ pub spec fn would_swallow(code: Str, prefix: Str, from: Str, to: Str) -> Bool {
     and renumbered(code, from, to).size < renumbered(prefix, from, to).size
 }
 
+pub spec fn CodeBook.clashes_with_a_move(self, stored: Str, from: Str, to: Str) -> Bool {
+  any code, _ in @values {
+    code.starts_with(from) and would_clash(stored, code, from, to)
+  }
+}
+
+pub spec fn CodeBook.is_swallowed_by_a_move(self, other: Str, from: Str, to: Str) -> Bool {
+  any code, _ in @values {
+    code.starts_with(from) and would_swallow(code, other, from, to)
+  }
+}
+
 pub spec fn CodeBook.is_code_in_the_way(self, stored: Str, from: Str, to: Str) -> Bool {
   @has(stored)
     and not stored.starts_with(from)
-    and ((any code, _ in @values {
-      code.starts_with(from) and would_clash(stored, code, from, to)
+    and (@clashes_with_a_move(stored, from, to) or any prefix in @reserved {
+      prefix.starts_with(from) and would_swallow(stored, prefix, from, to)
     })
-      or any prefix in @reserved {
-        prefix.starts_with(from) and would_swallow(stored, prefix, from, to)
-      })
 }
 
 pub spec fn CodeBook.is_reserved_in_the_way(self, other: Str, from: Str, to: Str) -> Bool {
   @is_reserved(other)
     and not other.starts_with(from)
-    and ((any code, _ in @values {
-      code.starts_with(from) and would_swallow(code, other, from, to)
+    and (@is_swallowed_by_a_move(other, from, to) or any prefix in @reserved {
+      prefix.starts_with(from) and would_clash(other, prefix, from, to)
     })
-      or any prefix in @reserved {
-        prefix.starts_with(from) and would_clash(other, prefix, from, to)
-      })
+}
+
+// The code would clash, or else no code that stays would, and it would only swallow a block.
+pub spec fn CodeBook.puts_clashes_first(self, named: Str, from: Str, to: Str) -> Bool {
+  @clashes_with_a_move(named, from, to) or every stored, _ in @values {
+    stored.starts_with(from) or not @clashes_with_a_move(stored, from, to)
+  }
+}
+
+// The block would be swallowed, or else no block that stays would, and it would only overlap.
+pub spec fn CodeBook.puts_swallowed_first(self, named: Str, from: Str, to: Str) -> Bool {
+  @is_swallowed_by_a_move(named, from, to) or every other in @reserved {
+    other.starts_with(from) or not @is_swallowed_by_a_move(other, from, to)
+  }
 }
 
 // The reason is true, and no earlier one is.
@@ -403,11 +425,14 @@ pub spec fn CodeBook.prevents_renumbering(self, from: Str, to: Str, reason: Renu
     :unknown_symbol(symbol) =>
       (word_of(from).has(symbol) or word_of(to).has(symbol)) and not @symbols().has(symbol)
     :empty => is_spelled and @would_empty(from, to)
-    :stored(code) =>
-      is_spelled and not @would_empty(from, to) and @is_code_in_the_way(code, from, to)
+    :stored(code) => is_spelled
+      and not @would_empty(from, to)
+      and @is_code_in_the_way(code, from, to)
+      and @puts_clashes_first(code, from, to)
     :reserved(prefix) => is_spelled
       and not @would_empty(from, to)
       and @is_reserved_in_the_way(prefix, from, to)
+      and @puts_swallowed_first(prefix, from, to)
       and every stored, _ in @values { not @is_code_in_the_way(stored, from, to) }
   }
 }
