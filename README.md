@@ -78,13 +78,33 @@ Calls that take or return one code need time in proportion to its length, on ave
 
 The first `suggest_in` or `indexed_free_count_in` for a block takes time in proportion to the block's size, and leaves an index that lasts until the block is empty. Later ones don't search it. So handing out 100,000 codes in a block of a million takes about half a second, and counting a block after each of 300,000 changes takes less. Each index takes memory in proportion to its block's size, even if it's inside another, and adds a little to every change inside it.
 
-`entries_in`, `reserve`, `release` and `renumber` visit the whole block, and so does `free_count_in` unless the block has an index. For a million entries, renumbering takes about five seconds, and the others a second or so.
+`entries_in`, `reserve`, `release` and `renumber` visit the whole block, and so does `free_count_in` unless the block has an index. The next section says how long that takes.
 
 For `renumber`, that's the block that moves. A refusal for a clash or a swallowed block takes time for what would move, and not for how much is in its way, though it may pass over empty reserved blocks as `insert` does. A renumbering visits the block that it moves to only if reserved prefixes move, and there's no clash or swallowed block. Then it visits all that's under each of their new prefixes, whether it succeeds or is refused for an overlap.
 
 `free_count` takes about as long as multiplying numbers of its answer's size, and some more for each symbol of the longest stored code or reserved prefix.
 
 There's no limit on a length. Suggestions and counts grow with the length that you ask for, so limit one that comes from outside.
+
+## Sizing a book
+The size of a book or a block is its number of distinct *beginnings*, and not of entries. The codes 200, 201 and 210 have six: 2, 20, 21 and themselves. Reserved prefixes count in the same way. So dense short codes have little more than one beginning each, while scattered long ones have one for most of their symbols.
+
+Memory grows with that size, by 200 to 250 bytes for each beginning, and with your values and the codes' own text. So does the time to visit a block. Listing and renumbering also spell out each code, and so grow with the codes' total length, even where they share their beginnings.
+
+These figures are for a million codes with Int values, and each call goes over all of them. They were measured with slow/sizes.stet on one machine, so expect other times on yours.
+
+| | All six-digit codes | Random ten-digit numbers | Random tags of 16 symbols, from 32 |
+|-|-:|-:|-:|
+| Beginnings | 1.1 million | 4.7 million | 12.7 million |
+| Memory | 270 MB | 0.9 GB | 2.5 GB |
+| The most memory during any call below | 510 MB | 1.3 GB | 3.0 GB |
+| Storing them | 0.6 s | 3 s | 5 s |
+| `entries_in` | 0.4 s | 1.5 s | 2.6 s |
+| `free_count_in` with no index, or making the index | 0.04 s | 0.8 s | 2.3 s |
+| `reserve` | 0.06 s | 1.9 s | 6 s |
+| `renumber` | 1.2 s | 6 s | 13 s |
+
+Renumbering those tags has taken 16 to 20 seconds on another machine.
 
 ## What's proved
 Two codes *clash*, and two reserved prefixes *overlap*, if they're equal or one begins the other. A code *swallows* a reserved block if it begins that block's prefix and is shorter.
@@ -130,4 +150,4 @@ The claims are in codebook.stet, blocks.stet, reserving.stet and renumbering.ste
 - That a value can be changed through `get`.
 - That another project can import the package and be released, with the example above or with values that can't be copied (test/importer.sh).
 
-The tests also compare the book with a plain Map that tries every code. test/costs.sh fails if the work of its jobs grows much faster than their size. Times are only measured, by test/large.stet.
+The tests also compare the book with a plain Map that tries every code. test/costs.sh fails if the work of its jobs, or the memory of counting, grows much faster than their size. Times are only measured, by test/large.stet and slow/sizes.stet.
