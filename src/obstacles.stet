@@ -153,7 +153,8 @@ fn Tree.sibling_of(self, id: NodeId, parent: NodeId, needs_code: Bool) -> NodeId
     }
   }
 
-  for _, child in @nodes[parent].children {
+  for symbol, child in @nodes[parent].children {
+    prove @nodes[parent].children.get(symbol) == child and child < @nodes.size
     if child != id and (@code_counts[child] > 0 or not needs_code) { return child }
   }
 
