@@ -56,7 +56,7 @@ pub fn Tree.find_obstacle_outside(self, text: Str, block: Str) -> Obstacle? {
   }
 
   proof words.words_begin_alike(block, text)
-  proof words.words_begin_alike(text, block)
+  proof words.words_begin_alike(text, block)  // Either may begin the other.
   inner = @node_for(block) else panic("the block holds a code")
   proof only_the_stop_can_begin(self, start, inner)
   if text.starts_with(block) { return none }
