@@ -89,7 +89,7 @@ There's no limit on a length. Suggestions and counts grow with the length that y
 ## Sizing a book
 The size of a book or a block is its number of distinct *beginnings*, and not of entries. The codes 200, 201 and 210 have six: 2, 20, 21 and themselves. Reserved prefixes count in the same way. So dense short codes have little more than one beginning each, while scattered long ones have one for most of their symbols.
 
-Memory grows with that size, by 200 to 250 bytes for each beginning, and with your values and the codes' own text. So does the time to visit a block. Listing and renumbering also spell out each code, and so grow with the codes' total length, even where they share their beginnings.
+Memory grows with that size, by 200 to 250 bytes for each beginning, and with your values and the codes' own text. The time to visit a block grows with its size too. Listing and renumbering also spell out each code, and so grow with the codes' total length, even where they share their beginnings.
 
 These figures are for a million codes with Int values, and each call goes over all of them. They were measured with slow/sizes.stet on one machine, so expect other times on yours.
 
@@ -104,7 +104,7 @@ These figures are for a million codes with Int values, and each call goes over a
 | `reserve` | 0.06 s | 1.9 s | 6 s |
 | `renumber` | 1.2 s | 6 s | 13 s |
 
-Renumbering those tags has taken 16 to 20 seconds on another machine.
+A user has measured 16 to 20 seconds to renumber those tags.
 
 ## What's proved
 Two codes *clash*, and two reserved prefixes *overlap*, if they're equal or one begins the other. A code *swallows* a reserved block if it begins that block's prefix and is shorter.
