@@ -156,6 +156,9 @@ fn CodeBook.obstacle_to(self, move: Move, from: Str) -> Obstacle? {
   proved require @has(move.before) and move.before.starts_with(from) and not move.after.is_empty()
   claim if result is some(:code(stored)) {
     @has(stored) and clashes(stored, move.after) and not stored.starts_with(from)
+  } by {
+    // The proof is found without this, but slowly.
+    if result is some(:code(stored)) { tree_agrees(self, stored) }
   }
 
   claim if result is some(:reserved(other)) {
