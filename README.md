@@ -148,6 +148,6 @@ The claims are in codebook.stet, blocks.stet, reserving.stet and renumbering.ste
 - Which reason a refusal gives when several are true, apart from the orders above.
 - The wording of failures.
 - That a value can be changed through `get`.
-- That another project can import the package and be released, with the example above or with values that can't be copied (test/importer.sh).
+- That another project can import the package, with the example above or with values that can't be copied (test/importer.sh), and be released (slow/release_importers.sh, which is run by hand).
 
 The tests also compare the book with a plain Map that tries every code. test/costs.sh fails if the work of its jobs, or the memory of counting, grows much faster than their size. Times are only measured, by test/large.stet and slow/sizes.stet.

@@ -1,8 +1,9 @@
 #!/bin/sh
-# Releases and runs programs that import the package from a project of their own. A release proves
-# the package's `proved require` lines again, which can fail there even though it passes here.
+# Builds and runs programs that import the package from a project of their own.
+# slow/release_importers.sh sets BUILD_IMPORTER, to release them instead.
 set -eu
 
+build=${BUILD_IMPORTER:-stet build --dev src/main.stet -o out/main}
 package=$PWD
 scratch=$(mktemp -d)
 trap 'rm -rf "$scratch"' EXIT
@@ -11,9 +12,9 @@ stet new "$scratch/app" tool empty
 cd "$scratch/app"
 stet add "$package" local/codebook
 
-# Releases src/main.stet, and expects it to print these lines.
+# Builds src/main.stet, and expects it to print these lines.
 expect_output() {
-  stet release
+  $build
   out/main > "$scratch/printed"
   printf '%s\n' "$@" | diff - "$scratch/printed"
 }
