@@ -1,3 +1,7 @@
+// Examples of storing, counting, suggesting and reading codes in a whole book.
+
+import codebook { AlphabetError, CodeBook, LengthenError, ReadError, Refusal }
+
 fn dialing_plan() -> CodeBook<Text> {
   var plan = CodeBook<Text>.new("0123456789")
   plan.insert("0", "operator")
