@@ -1,13 +1,7 @@
 // Examples of looking into, reserving and renumbering blocks.
 
 import codebook { CodeBook, RenumberError, ReserveError }
-
-// A book of digits, in which each code's value is its position in the list.
-fn book_of(codes: [Str]) -> CodeBook<Int> {
-  var book = CodeBook<Int>.new("0123456789")
-  for value, code in codes { book.insert(code, value) }
-  book
-}
+import ./helpers { book_of, contents }
 
 fn codes_in(book: CodeBook<Int>, prefix: Str) -> List<Text> {
   book.entries_in(prefix).map(entry => "{entry.code}")
@@ -24,8 +18,7 @@ test "a block lists the entries that begin with its prefix" {
 }
 
 test "a block's entries come in the alphabet's order" {
-  var book = CodeBook<Int>.new("sad")
-  for value, code in ["ad", "aaa", "s", "as", "aas"] { book.insert(code, value) }
+  book = book_of(["ad", "aaa", "s", "as", "aas"], "sad")
   expect codes_in(book, "a") == ["as", "aas", "aaa", "ad"]
 }
 
@@ -158,12 +151,6 @@ test "reserving a block closes the room beside its entries, and releasing opens 
   expect book.suggest_in("21", 4) == "2151" and book.suggest_in("215", 4) == "2151"
   book.release("21")
   expect book.suggest(4) == "2151" and book.suggest_in("2", 4) == "2151"
-}
-
-// Lists the entries with their values, and then the reserved prefixes.
-fn contents(book: CodeBook<Int>) -> Text {
-  entries = book.entries().map(entry => "{entry.code}={entry.value}")
-  (entries + book.reserved_prefixes().map(prefix => "[{prefix}]")).join(" ")
 }
 
 test "a block can be renumbered into itself, and back out" {

@@ -1,6 +1,7 @@
 // Examples of storing, counting, suggesting and reading codes in a whole book.
 
 import codebook { AlphabetError, CodeBook, LengthenError, ReadError, Refusal }
+import ./helpers { book_of, contents }
 
 fn dialing_plan() -> CodeBook<Text> {
   var plan = CodeBook<Text>.new("0123456789")
@@ -86,9 +87,7 @@ test "only a whole code can be removed" {
 }
 
 test "entries are listed in the alphabet's order" {
-  var book = CodeBook<Int>.new("sad")
-  for number, code in ["d", "aa", "s", "as"] { book.insert(code, number) }
-  expect book.entries().map(entry => "{entry.code}={entry.value}") == ["s=2", "as=3", "aa=1", "d=0"]
+  expect contents(book_of(["d", "aa", "s", "as"], "sad")) == "s=2 as=3 aa=1 d=0"
 }
 
 test "entries are in order however late their codes differ" {
@@ -201,8 +200,7 @@ test "a lengthened code keeps its value, and makes room for a family" {
 }
 
 test "a code can be lengthened by several symbols, even in a full book" {
-  var book = CodeBook<Int>.new("01")
-  for number, code in ["0", "1"] { book.insert(code, number) }
+  var book = book_of(["0", "1"], "01")
   book.lengthen("1", "01")
   expect book.get("101") == 1 and book.suggest(2) == "11" and book.suggest(3) == "100"
 }

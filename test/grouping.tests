@@ -1,15 +1,9 @@
 // Examples of reading numbers whose symbols are grouped by spaces and hyphens.
 
 import codebook { CodeBook }
+import ./helpers { book_of }
 
-// Each code's value is its position in the list.
-fn book_of(symbols: Str, codes: [Str]) -> CodeBook<Int> {
-  var book = CodeBook<Int>.new(symbols)
-  for number, code in codes { book.insert(code, number) }
-  book
-}
-
-fn directory() -> CodeBook<Int> { book_of("0123456789", ["0", "200", "201", "911"]) }
+fn directory() -> CodeBook<Int> { book_of(["0", "200", "201", "911"]) }
 
 fn read_out(book: CodeBook<Int>, stream: Str) -> List<Text> {
   book.read(stream).map(entry => "{entry.code}={entry.value}")
@@ -22,7 +16,7 @@ test "grouping can come before, between, inside and after the codes" {
 
 test "a stream with nothing but grouping has no entries, even in an empty book" {
   stream = each("", " ", "- -")
-  empty = book_of("0123456789", [])
+  empty = book_of([])
   expect read_out(directory(), stream).is_empty() and read_out(empty, stream).is_empty()
   expect empty.read(" 5") fails :unknown(1)
 }
@@ -51,7 +45,7 @@ test "other spaces and dashes aren't grouping" {
 }
 
 test "an offset counts the bytes of the symbols and of the grouping" {
-  moves = book_of("←→", ["←", "→←"])
+  moves = book_of(["←", "→←"], "←→")
   expect read_out(moves, "← →-←") == ["←=0", "→←=1"]
   expect moves.read("← - →") fails :unfinished(6)
   expect moves.read("←-→ →") fails :unknown(4)
@@ -73,7 +67,7 @@ test "a reserved block doesn't make a grouped code unfinished" {
 }
 
 test "a hyphen that's in the alphabet is a symbol, and spaces still group" {
-  var morse = book_of(".-", [".", "-.", "--"])
+  var morse = book_of([".", "-.", "--"], ".-")
   expect read_out(morse, each(".-.--", " . - . -- ")) == [".=0", "-.=1", "--=2"]
   expect morse.read(". -") fails :unfinished(2)
 
@@ -83,13 +77,13 @@ test "a hyphen that's in the alphabet is a symbol, and spaces still group" {
 }
 
 test "a space that's in the alphabet is a symbol, and hyphens still group" {
-  book = book_of("ab ", [" ", "a b", "ab"])
+  book = book_of([" ", "a b", "ab"], "ab ")
   expect read_out(book, each("a b ab", "-a- b- -a-b-")) == ["a b=1", " =0", "ab=2"]
   expect book.read("ab-a  b") fails :unknown(3)
 }
 
 test "nothing groups an alphabet that has both a space and a hyphen" {
-  book = book_of("- a", ["-", " -", "aa"])
+  book = book_of(["-", " -", "aa"], "- a")
   expect read_out(book, "- -aa-") == ["-=0", " -=1", "aa=2", "-=0"]
   expect book.read(each("a-a", "a a")) fails :unknown(0)
   expect book.read("aa ") fails :unfinished(2)
