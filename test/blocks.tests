@@ -64,6 +64,27 @@ test "both ways to count a block follow its changes" {
   expect_counts(edit book, "0 8 99 999")
 }
 
+test "an indexed count is exact for any prefix, and follows later changes" {
+  var book = book_of(["0", "200"])
+  counts = ["", "2", "05", "2x"].map(prefix => book.indexed_free_count_in(prefix, 3).decimal())
+  expect counts == ["899", "99", "0", "0"]
+  _ = book.remove("200")
+  expect book.indexed_free_count_in("2", 3).to_u64() == 100
+  book.insert("25", 2)
+  expect book.indexed_free_count_in("2", 3).to_u64() == 90
+}
+
+test "a copy of a book has its own entries, reservations and indexes" {
+  var original = book_of(["200"])
+  expect original.indexed_free_count_in("2", 3).to_u64() == 99
+  var other = copy original
+  other.insert("201", 1)
+  other.reserve("3")
+  expect other.indexed_free_count_in("2", 3).to_u64() == 98
+  expect original.indexed_free_count_in("2", 3).to_u64() == 99
+  expect not original.has("201") and original.reserved_prefixes().is_empty()
+}
+
 test "a suggestion stays in its block" {
   var book = hotel()
   expect book.suggest_in("21", 3) == "211" and book.suggest_in("3", 3) == "300"
@@ -143,6 +164,23 @@ test "there's no suggestion while all the free codes are reserved" {
   expect book.release("0") and book.suggest(2) == "00"
 }
 
+test "reserved prefixes are listed in the alphabet's order, and leave the rest to be suggested" {
+  var book = book_of([], "sad")
+  for prefix in ["d", "aa", "s", "as"] { book.reserve(prefix) }
+  expect book.reserved_prefixes() == ["s", "as", "aa", "d"]
+  expect book.free_count(1).to_u64() == 2 and book.suggest(1) is none
+  expect book.suggest(2) == "ad"
+}
+
+test "a code that equals a reserved prefix is lengthened into that block" {
+  var book = book_of(["21"])
+  book.reserve("21")
+  book.lengthen("21", "0")
+  expect contents(book) == "210=0 [21]"
+  expect book.free_count_in("21", 3).to_u64() == 9 and book.suggest_in("21", 3) == "211"
+  expect book.suggest(3) == "200"
+}
+
 test "reserving a block closes the room beside its entries, and releasing opens it again" {
   var book = book_of(["2150"])
   expect book.suggest_in(each("", "2", "21", "215"), 4) == "2151"
@@ -162,6 +200,13 @@ test "a block can be renumbered into itself, and back out" {
   expect book.renumber("", "8") == 4 and contents(book) == "80=0 820=1 821=2 822=3 [82]"
   expect book.renumber("8", "") == 4 and contents(book) == original
   expect book.renumber("2", "2") == 3 and contents(book) == original
+}
+
+test "a block with no entries takes its reserved prefixes along" {
+  var book = book_of([])
+  for prefix in ["21", "235"] { book.reserve(prefix) }
+  expect book.renumber("2", "47") == 0 and book.reserved_prefixes() == ["471", "4735"]
+  expect book.refusal("2") is none and book.refusal("473") == :swallows("4735")
 }
 
 test "a block can join other entries, unless one is in the way" {
@@ -189,6 +234,16 @@ test "a refused renumbering gives the earliest of its reasons" {
   expect book.renumber(each("7", "2"), "3y") fails :unknown_symbol('y')
   expect book.renumber("x", "x") fails :unknown_symbol('x')
   expect book.renumber("2", "3") fails :stored("315")
+}
+
+test "a clash is reported before a code that would swallow a moving block" {
+  var book = book_of(["20", "31", "305"])
+  book.reserve("215")
+  expect book.renumber("2", "3") fails :stored("305")
+  _ = book.remove("305")
+  expect book.renumber("2", "3") fails :stored("31")
+  _ = book.remove("31")
+  expect book.renumber("2", "3") == 1 and contents(book) == "30=0 [315]"
 }
 
 test "a swallowed block is reported before an overlap" {

@@ -17,6 +17,14 @@ test "an alphabet is judged by its code points" {
   expect CodeBook<Int>.new("e\u{301}éE \u{0}\u{10ffff}").symbols().size == 7
 }
 
+test "a combining accent is a symbol of its own" {
+  var book = book_of(["e"], "e\u{301}")
+  expect book.refusal("e\u{301}") == :clash("e")
+  expect book.refusal("\u{e9}") == :unknown_symbol('\u{e9}')
+  book.lengthen("e", "\u{301}")
+  expect book.free_count(2).to_u64() == 3
+}
+
 test "a value is found only under its whole code" {
   plan = dialing_plan()
   expect plan.size() == 3 and plan.has("911") and plan.get("911") == "emergency"

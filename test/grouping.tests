@@ -66,6 +66,14 @@ test "a reserved block doesn't make a grouped code unfinished" {
   expect book.read(each("0 3", "0 3-4 ", "0 3-4-5")) fails :unknown(2)
 }
 
+test "a renumbered block is read by its new codes alone" {
+  var book = book_of(["0", "200", "201"])
+  book.renumber("2", "32")
+  expect read_out(book, "32-01 0") == ["3201=2", "0=0"]
+  expect book.read("0 201") fails :unknown(2)
+  expect book.read("0 3-2") fails :unfinished(2)
+}
+
 test "a hyphen that's in the alphabet is a symbol, and spaces still group" {
   var morse = book_of([".", "-.", "--"], ".-")
   expect read_out(morse, each(".-.--", " . - . -- ")) == [".=0", "-.=1", "--=2"]
