@@ -9,7 +9,7 @@ status=0
 # that's asked for. One that's quadratic would take about 16 times.
 expect_growth() {
   job=$1 size=$2 factor=$3 measure=${4:-work}
-  report=$(stet eval test/costs/workloads.stet --cost "$job(each($size, $((4 * size))))" || true)
+  report=$(stet eval test/support/workloads.stet --cost "$job(each($size, $((4 * size))))" || true)
   echo "$report" | awk -v job="$job" -v factor="$factor" -v measure="$measure" '
     / => ok [(]all 2 cases[)]$/ { both_ended = 1 }
     /^ *cost for / { cost[++count] = measure == "memory" ? $9 : $4 }

@@ -1,28 +1,15 @@
-// Tries a book with many codes, a very long code and a very wide alphabet, and prints how long
-// each took.
+// Tries large books, and prints how long each job took. They have many codes, big blocks that are
+// filled, counted, reserved and renumbered, long grouped streams, a very long code and a very wide
+// alphabet.
 
-import codebook { CodeBook, ReadError, RenumberError }
+import codebook { CodeBook, ReadError }
 import random
-
-fn check(is_right: Bool, what: Str) {
-  if not is_right { panic("expected {what}") }
-}
+import ./support/jobs { check, fill, refuse_to_renumber }
 
 fn timed<E>(title: Str, work: fn() fails E) fails E {
   start = Clock.monotonic()
   work()
   Console.print("{title}: {(Clock.monotonic() - start).ms()} ms")
-}
-
-// Stores suggested codes until none is left, and returns them joined together.
-fn fill(edit book: CodeBook<Int>, length: Size) -> Text {
-  var stream = ""
-  while book.suggest(length) is some(code) {
-    book.insert(code, book.size())
-    stream.add(code)
-  }
-
-  stream
 }
 
 fn read_error(book: CodeBook<Int>, stream: Str) -> ReadError? {
@@ -113,28 +100,13 @@ fn try_counting_a_block() {
   }
 }
 
-// Tries a thousand times to renumber a block to 2.
-fn refuse_to_renumber(edit book: CodeBook<Int>, from: Str, is_right: fn(RenumberError) -> Bool) {
-  size = book.size()
-  for _ in 0..1000 {
-    _ = book.renumber(from, "2") catch error {
-      check(is_right(error), "what's in the way to be named")
-      continue
-    }
-
-    panic("expected a refusal")
-  }
-
-  check(book.has(from) and book.size() == size, "nothing to move")
-}
-
 fn try_refused_renumberings() {
   for (from, count) in [("5", 1_000_000), ("25", 500_000)] {
     var book = CodeBook<Int>.new("0123456789")
     book.insert(from, 0)
     for number in 0..count { book.insert("{2_000_000 + number}", 0) }
     timed("refuse 1,000 times to renumber {from} onto {count.with_commas()} codes", () => {
-      refuse_to_renumber(edit book, from, error => {
+      refuse_to_renumber(edit book, from, "2", 1000, error => {
         error is :stored(code) and code.to_int() is some(number) and 0 <= number - 2_000_000 < count
       })
     })
@@ -144,7 +116,7 @@ fn try_refused_renumberings() {
   book.insert("5", 0)
   for number in 200_000..300_000 { book.reserve("{number}") }
   timed("refuse 1,000 times to renumber 5 onto 100,000 reserved blocks", () => {
-    refuse_to_renumber(edit book, "5", error => {
+    refuse_to_renumber(edit book, "5", "2", 1000, error => {
       error is :reserved(prefix) and prefix.to_int() is some(number) and 200_000 <= number < 300_000
     })
   })

@@ -1,6 +1,6 @@
 // Compares the book with a plain Map, which answers each question by trying every possibility.
 
-import codebook { CodeBook, ReadError }
+import codebook { CodeBook, ReadError, RenumberError }
 import random
 
 // These take one to four bytes each, and aren't in Unicode's order.
@@ -10,13 +10,13 @@ const longest = 4
 type AlphabetSize = Int where 1 <= it <= 4
 type Model { symbols: List<Char>, values: Map<Text, Int> = Map(), reserved: List<Text> = [] }
 
-fn Model.clashes(self, code: Str) -> List<Text> {
-  @values.keys().filter(stored => stored.starts_with(code) or code.starts_with(stored))
-}
-
 fn overlap(a: Str, b: Str) -> Bool { a.starts_with(b) or b.starts_with(a) }
 
 fn swallows(code: Str, prefix: Str) -> Bool { prefix.starts_with(code) and prefix.size > code.size }
+
+fn Model.clashes(self, code: Str) -> List<Text> {
+  @values.keys().filter(stored => overlap(stored, code))
+}
 
 fn Model.swallowed(self, code: Str) -> List<Text> {
   @reserved.filter(prefix => swallows(code, prefix))
@@ -112,6 +112,18 @@ fn Pair.random_run(edit self) -> List<Text> {
   run
 }
 
+fn Pair.expect_same_contents(self) {
+  entries = @book.entries()
+  expect @book.size() == @model.values.size and entries.size == @book.size()
+  for code, value in @model.values {
+    expect @book.get(code) == value
+    expect entries.any(entry => entry.code == code and entry.value == value)
+    expect entries.count(entry => entry.code.starts_with(code)) == 1
+  }
+
+  expect Set.of(@book.reserved_prefixes()) == Set.of(@model.reserved)
+}
+
 fn Pair.insert(edit self, code: Str, value: Int) {
   if @model.is_free(code) {
     expect @book.insert(code, value) succeeds
@@ -157,11 +169,19 @@ fn Pair.release(edit self, prefix: Str) {
   @model.reserved.retain(other => other != prefix)
 }
 
-// Works out the end result whatever it is, and then looks for what's wrong with it.
-fn Pair.renumber(edit self, from: Str, to: Str) {
+type Renumbering = moved(Size) | refused(RenumberError)
+
+fn try_to_renumber(edit book: CodeBook<Int>, from: Str, to: Str) -> Renumbering {
+  count = book.renumber(from, to) catch reason { return :refused(reason) }
+  :moved(count)
+}
+
+// The model works out the end result whatever it is, and then looks for what's wrong with it.
+fn Pair.renumber(edit self, from: Str, to: Str) -> ignorable Renumbering {
+  outcome = try_to_renumber(edit @book, from, to)
   if @model.first_unknown(from + to) is some(symbol) {
-    expect @book.renumber(from, to) fails :unknown_symbol(named) and named == symbol
-    return
+    expect outcome == :refused(:unknown_symbol(symbol))
+    return outcome
   }
 
   codes = @model.values.keys().map(code => renumbered(code, from, to))
@@ -176,18 +196,20 @@ fn Pair.renumber(edit self, from: Str, to: Str) {
   blocking_codes = first_shared(staying_codes, clashing, swallowing)
   blocking_prefixes = first_shared(staying_prefixes, swallowed, overlapping)
   if codes.has("") or prefixes.has("") {
-    expect @book.renumber(from, to) fails :empty
+    expect outcome == :refused(:empty)
   } else if not blocking_codes.is_empty() {
-    expect @book.renumber(from, to) fails :stored(named) and blocking_codes.has(named)
+    expect outcome is :refused(:stored(named)) and blocking_codes.has(named)
   } else if not blocking_prefixes.is_empty() {
-    expect @book.renumber(from, to) fails :reserved(named) and blocking_prefixes.has(named)
+    expect outcome is :refused(:reserved(named)) and blocking_prefixes.has(named)
   } else {
     expect (clashing + swallowed + overlapping).is_empty()
-    expect @book.renumber(from, to) == codes.size - staying_codes.size
+    expect outcome == :moved(codes.size - staying_codes.size)
     @model.values =
       Map.of_pairs(@model.values.map((code, value) => (renumbered(code, from, to), value)))
     @model.reserved = prefixes
   }
+
+  outcome
 }
 
 fn renumbered(text: Str, from: Str, to: Str) -> Text {
@@ -241,15 +263,7 @@ fn after_each_change_in<E>(symbols: Str, seed: Int, check: fn(edit Pair) fails E
 }
 
 test "the book holds what the model does" (size: AlphabetSize, seed: Int) {
-  after_each_change(size, seed, (edit pair) => {
-    entries = pair.book.entries()
-    expect pair.book.size() == pair.model.values.size and entries.size == pair.book.size()
-    for code, value in pair.model.values {
-      expect pair.book.get(code) == value
-      expect entries.any(entry => entry.code == code and entry.value == value)
-      expect entries.count(entry => entry.code.starts_with(code)) == 1
-    }
-  })
+  after_each_change(size, seed, (edit pair) => pair.expect_same_contents())
 }
 
 test "entries come in the model's order" (size: AlphabetSize, seed: Int) {
@@ -285,8 +299,7 @@ test "any block is renumbered just as the model would" (size: AlphabetSize, seed
     var trial = copy pair
     trial.renumber(pair.random_prefix(), pair.random_prefix())
     expect trial.book.size() == pair.book.size()
-    for code, value in trial.model.values { expect trial.book.get(code) == value }
-    expect Set.of(trial.book.reserved_prefixes()) == Set.of(trial.model.reserved)
+    trial.expect_same_contents()
   })
 }
 
@@ -305,20 +318,12 @@ test "a crowded block is refused for each obstacle in the model's order" (seed: 
   from = pair.random_text(2)
   to = pair.random_text(2).first_chars(each(0, 1, 2))
   for prefix in [from, to] { pair.crowd(prefix) }
-  loop {
-    var trial = copy pair
-    trial.renumber(from, to)
-    _ = pair.book.renumber(from, to) catch error {
-      match error {
-        :stored(code) => pair.remove(code)
-        :reserved(prefix) => pair.release(prefix)
-        :empty | :unknown_symbol(_) => return
-      }
-
-      continue
+  while pair.renumber(from, to) is :refused(reason) {
+    match reason {
+      :stored(code) => pair.remove(code)
+      :reserved(prefix) => pair.release(prefix)
+      :empty | :unknown_symbol(_) => return
     }
-
-    return
   }
 }
 
@@ -428,18 +433,13 @@ test "a block's indexed count is exact, and changes nothing" (size: AlphabetSize
     expected = u64(pair.model.free_codes(length).count(code => code.starts_with(prefix)))
     expect pair.book.indexed_free_count_in(prefix, length).to_u64() == expected
     expect pair.book.free_count_in(prefix, length).to_u64() == expected
-
-    expect pair.book.size() == pair.model.values.size
-    for code, value in pair.model.values { expect pair.book.get(code) == value }
-    expect Set.of(pair.book.reserved_prefixes()) == Set.of(pair.model.reserved)
+    pair.expect_same_contents()
   })
 }
 
 // Returns how many codes of each length would be free, once this one was stored.
 fn counts_after(code: Str, free_by_length: [List<Text>]) -> List<Int> {
-  free_by_length.map(
-    free => free.count(other => not (other.starts_with(code) or code.starts_with(other)))
-  )
+  free_by_length.map(free => free.count(other => not overlap(other, code)))
 }
 
 fn Model.expect_best(self, suggestion: Text?, prefix: Str, length: Int) {

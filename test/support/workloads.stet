@@ -1,16 +1,13 @@
 // Jobs of a given size, whose work test/costs.sh counts.
 
-import codebook { CodeBook }
+import codebook { CodeBook, RenumberError }
 import random
+import ./jobs { fill, refuse_to_renumber }
 
 // A book with no codes, and an alphabet of this many symbols.
 fn wide_book(size: Size) -> CodeBook<Int> {
   symbols = List.filled_by(size, n => Char.of(u32(0x1_0000 + n)) else panic("too many symbols"))
   CodeBook<Int>.new(Text.from_chars(symbols))
-}
-
-fn fill(edit book: CodeBook<Int>, length: Size) {
-  while book.suggest(length) is some(code) { book.insert(code, 0) }
 }
 
 pub fn fill_a_wide_book(size: Size) {
@@ -200,12 +197,14 @@ pub fn renumber_into_a_busy_block(size: Size) {
   book.renumber("2", "")
 }
 
+fn names_an_obstacle(error: RenumberError) -> Bool { error is :stored(_) | :reserved(_) }
+
 // Tries again and again to move one entry onto a block that holds many.
 pub fn refuse_to_renumber_onto_a_busy_block(size: Size) {
   var book = CodeBook<Int>.new("0123456789")
   book.insert("5", 0)
   for number in 0..size { book.insert("2{number.zero_pad(6)}", 0) }
-  refuse_to_renumber(edit book, "5", "2", size)
+  refuse_to_renumber(edit book, "5", "2", size, names_an_obstacle)
 }
 
 // Has one entry refused for many random codes, or for many random reserved prefixes. It starts
@@ -223,7 +222,7 @@ pub fn refuse_to_renumber_whatever_is_in_the_way(size: Size) {
           crowd(edit book, to.repeat(max(depth, 1)), from, size, are_reserved, edit rng)
           if not is_oldest { book.insert(from, 0) }
           if rng.below(2) == 0 { book.reserve(from) }
-          refuse_to_renumber(edit book, from, to, size)
+          refuse_to_renumber(edit book, from, to, size, names_an_obstacle)
         }
       }
     }
@@ -248,13 +247,6 @@ fn crowd(
     } else {
       book.insert(text, 0) catch :clash(_) {}
     }
-  }
-}
-
-fn refuse_to_renumber(edit book: CodeBook<Int>, from: Str, to: Str, times: Size) {
-  for _ in 0..times {
-    _ = book.renumber(from, to) catch :stored(_) | :reserved(_) { continue }
-    panic("expected something to be in the way")
   }
 }
 
