@@ -7,8 +7,9 @@
 //
 // The nodes are in one list, and nothing recurses, so a code can be of any length.
 
-part indexing, obstacles, reserving, walking, proofs/shape, proofs/counting, proofs/suggesting
-part proofs/code_counts, proofs/indexes, proofs/reserved
+part tree/indexing, tree/obstacles, tree/reservations, tree/walking
+part proofs/shape, proofs/counting, proofs/suggesting, proofs/code_counts, proofs/indexes
+part proofs/reserved
 
 import big { Nat }
 import ./alphabet { Alphabet }
