@@ -238,20 +238,6 @@ fn flag_nodes(
   }
 }
 
-fn Node.set_reserved(edit self, symbol: Char, is_reserved: Bool, alphabet: Alphabet) {
-  proved require @tracks_unused(alphabet.symbols) and alphabet.symbols.has(symbol)
-  claim @tracks_unused(alphabet.symbols)
-  claim if @reserved is some(symbols) { not symbols.value.is_empty() }
-  claim every other: Char {
-    @reserves(other) == if other == symbol { is_reserved } else { (old self).reserves(other) }
-  }
-
-  var symbols = @reserved.take() else Box.of(Set<Char>())
-  if is_reserved { symbols.value.add(symbol) } else { symbols.value.swap_remove(symbol) }
-  if not symbols.value.is_empty() { @reserved = symbols }
-  if @uses(symbol) { @mark_used(symbol, alphabet) } else { @mark_unused(symbol, alphabet) }
-}
-
 // The block whose prefix is the node's word and this symbol overlaps no other reserved one.
 spec fn Tree.can_toggle(self, parent: Int, symbol: Char) -> Bool {
   0 <= parent < @nodes.size and not @nodes[parent].is_in_reserved_block and every node in @nodes {
