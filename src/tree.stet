@@ -7,7 +7,8 @@
 //
 // The nodes are in one list, and nothing recurses, so a code can be of any length.
 
-part tree/nodes, tree/indexing, tree/obstacles, tree/reservations, tree/walking
+part tree/nodes, tree/walking, tree/reading, tree/obstacles, tree/indexing, tree/free_counts
+part tree/suggestions, tree/reservations
 part proofs/shape, proofs/counting, proofs/suggesting, proofs/code_counts, proofs/indexes
 part proofs/reserved
 
@@ -173,161 +174,6 @@ pub fn Tree.new(take alphabet: Alphabet) -> Tree {
   }
 }
 
-// How a text starts: with a code of this length, with only part of one, or with neither.
-pub type Start = code(Size) | unfinished | unknown
-
-// This looks no further into the text than the end of its first code.
-pub fn Tree.start_of(self, text: Str) -> Start {
-  spec input = word_of(text)
-
-  claim if result is :code(length) { length <= input.size and @has_code(input[..length]) }
-  claim every word: List<Char> {
-    if @has_code(word) and word.is_prefix_of(input) { result is :code(_) }
-  }
-
-  claim if result is :unfinished {
-    any word: List<Char> { @has_code(word) and input.is_prefix_of(word) }
-  }
-
-  claim if result is :unknown {
-    every word: List<Char> {
-      if @has_code(word) { not clash(word, input) }
-    }
-  }
-
-  id = @follow(text)
-  proof only_the_stop_can_begin(self, input, id)
-  proof codes_that_clash_are_counted(self, input, id)
-
-  node = @nodes[id]
-  if node.is_code() { return :code(node.depth) }
-
-  is_all_read = text.first_chars(node.depth).size == text.size
-  if is_all_read and @code_counts[id] > 0 { :unfinished } else { :unknown }
-}
-
-// Says how a text would start without its grouping, and how many bytes it took to find that out.
-// The other characters of those bytes are left in `symbols`, so it has the code if there is one.
-pub fn Tree.start_of_grouped(self, text: Str, edit symbols: Text) -> (Start, Size) {
-  claim result.1 <= text.size and text.is_boundary(result.1)
-  claim symbols.bytes == @alphabet.ungrouped(text.bytes[..result.1])
-  claim (result.0 is :code(_)) == @has_code(word_of(symbols))
-  claim if result.0 is :unfinished {
-    result.1 == text.size
-      and any word: List<Char> { @has_code(word) and word_of(symbols).is_prefix_of(word) }
-  }
-
-  claim if result.0 is :unknown {
-    every word: List<Char> {
-      if @has_code(word) { not clash(word, word_of(symbols)) }
-    }
-  }
-
-  symbols.clear()
-  var id = root, end: Size = 0
-  for character in text.chars {
-    invariant end <= text.size and text.is_boundary(end) and _rest == text[end..]
-    invariant symbols.bytes == @alphabet.ungrouped(text.bytes[..end])
-    invariant @is_in_use(id) and @nodes[id].word == word_of(symbols) and not @nodes[id].is_code()
-
-    proof alphabet.ungrouping_takes_a_character(@alphabet, text, end, character)
-    end += character.utf8_size()
-    if @alphabet.is_grouping(character) { continue }
-
-    symbols.push_char(character)
-    prove word_of(symbols) == @nodes[id].word + [character]
-    id = @nodes[id].children.get(character) else {
-      proof codes_that_clash_are_counted(self, word_of(symbols), id)
-      return (:unknown, end)
-    }
-
-    if @nodes[id].is_code() { return (:code(@nodes[id].depth), end) }
-  }
-
-  proof codes_that_clash_are_counted(self, word_of(symbols), id)
-  (if @code_counts[id] > 0 { :unfinished } else { :unknown }, end)
-}
-
-// Returns how many free words of this length begin with a prefix that's in the alphabet.
-pub fn Tree.free_count_in(self, prefix: Str, length: Size) -> Nat {
-  spec start = word_of(prefix)
-
-  proved require every symbol in start { @alphabet.symbols.has(symbol) }
-  claim result.value() == @free_words_in(start, length)
-
-  top = @follow(prefix)
-  prefix_length = prefix.char_count()
-  proof count_without_a_node(self, start, top, length)
-  if @nodes[top].is_code() or length < prefix_length { return Nat.zero() }
-
-  // The prefix has left the tree through an opening, so all of its block is free.
-  if @nodes[top].depth < prefix_length {
-    return Nat.from_u64(u64(@alphabet.symbols.size)).pow(length - prefix_length)
-  }
-
-  @count_under(top, length)
-}
-
-// A new code uses up one free code of each length from its opening's to its own, and the same
-// number of longer ones wherever it goes. So the deepest opening that fits is best at every length.
-// The prefix has to be in the alphabet, and unless it's empty, `index_block` has to have seen it.
-pub fn Tree.suggest_in(self, prefix: Str, length: Size) -> Text? {
-  spec start = word_of(prefix)
-
-  proved require @is_indexed(start) and every symbol in start { @alphabet.symbols.has(symbol) }
-  claim if result is some(code) { @could_suggest(word_of(code), start, length) }
-  claim every rival: List<Char> {
-    if @could_suggest(rival, start, length) {
-      result is some(code) and every other_length: Size {
-        @count_left(rival, other_length) <= @count_left(word_of(code), other_length)
-      }
-    }
-  }
-
-  var symbols = try @best_opening(prefix, length)
-  spec stem = symbols
-  symbols.grow_to(length, @alphabet.symbols[0])
-  proof any_ending_is_as_good(self, start, stem, symbols)
-  words.text_of(symbols)
-}
-
-// Returns the symbols that a suggestion has to begin with, which lead out of the tree.
-fn Tree.best_opening(self, prefix: Str, length: Size) -> List<Char>? {
-  spec start = word_of(prefix)
-
-  proved require @is_indexed(start) and every symbol in start { @alphabet.symbols.has(symbol) }
-  claim if result is some(stem) {
-    stem.size <= length and @could_suggest(stem, start, stem.size)
-  }
-
-  claim every rival: List<Char> {
-    if @could_suggest(rival, start, length) {
-      result is some(stem) and @nodes[@stop_of(rival)].depth <= @nodes[@stop_of(stem)].depth
-    }
-  }
-
-  top = @follow(prefix)
-  prefix_length = prefix.char_count()
-  proof a_block_without_a_node_stops_alike(self, start, top)
-  if @nodes[top].is_code() or length < prefix_length { return none }
-  if @nodes[top].depth < prefix_length { return prefix.char_list() }
-
-  prove every rival: List<Char> {
-    if @could_suggest(rival, start, length) {
-      @offers(top, @stop_of(rival)) and @nodes[@stop_of(rival)].depth < length
-    }
-  } by {
-    a_suggestion_uses_an_offer(self, top, rival)
-  }
-
-  id = try @deepest_offer(top, length)
-  symbol = @nodes[id].first_unused(@alphabet) else panic("an offered node has an unused symbol")
-  proof an_offer_can_be_suggested(self, top, id, symbol)
-  var symbols = @symbols_of(id)
-  symbols.push(symbol)
-  symbols
-}
-
 // Adds a code that's in the alphabet, and doesn't begin another or swallow a reserved block. If a
 // code begins it, that one is no longer a leaf, and so is replaced.
 pub fn Tree.add(edit self, code: Str) {
@@ -403,37 +249,6 @@ pub fn Tree.remove(edit self, code: Str) {
 
     id = @remove_leaf(id, blocks)
   }
-}
-
-// Returns the node for the longest beginning of the text that has one.
-fn Tree.follow(self, text: Str) -> NodeId {
-  claim @stops_at(word_of(text), result)
-
-  var id = root
-  for symbol in text.chars {
-    invariant @is_in_use(id) and @nodes[id].word + _rest.chars.remaining() == word_of(text)
-
-    id = @nodes[id].children.get(symbol) else break
-  }
-
-  id
-}
-
-// Returns the symbols that lead from the root to a node.
-fn Tree.symbols_of(self, id: NodeId) -> List<Char> {
-  proved require id < @nodes.size
-  claim result == @nodes[id].word
-
-  var backward = List<Char>(), at = id
-  while @nodes[at].link is some(link) {
-    invariant at < @nodes.size and @nodes[at].word + backward.reversed() == @nodes[id].word
-    decreases @nodes[at].depth
-
-    backward.push(link.symbol)
-    at = link.parent
-  }
-
-  backward.reversed()
 }
 
 fn Tree.add_leaf(edit self, parent: NodeId, symbol: Char, blocks: [NodeId]) -> NodeId {

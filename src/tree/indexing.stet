@@ -14,42 +14,6 @@ pub fn Tree.index_block(edit self, prefix: Str) {
   if not @indexes.has(top) { @indexes[top] = @openings_under(top) }
 }
 
-// Returns how many codes of this length go through an opening that's at or below a node.
-fn Tree.count_under(self, top: NodeId, length: Size) -> Nat {
-  proved require @is_in_use(top)
-  claim result.value() == @free_words_in(@nodes[top].word, length)
-
-  symbol_count = @alphabet.symbols.size
-  if @indexes.get(top) is some(openings) {
-    proof openings_count_the_free_words(self, top, openings, length)
-    return openings.count_codes(length, symbol_count)
-  }
-
-  // An index that's made for just this call counts in the same way.
-  gathered = @openings_under(top)
-  proof openings_count_the_free_words(self, top, gathered, length)
-  gathered.count_codes(length, symbol_count)
-}
-
-// Returns the deepest node that an indexed block offers, of those shallower than `length`.
-fn Tree.deepest_offer(self, top: NodeId, length: Size) -> NodeId? {
-  proved require @indexes.has(top)
-  claim if result is some(id) { @offers(top, id) and @nodes[id].depth < length }
-  claim every other: NodeId {
-    if @offers(top, other) and @nodes[other].depth < length {
-      result is some(id) and @nodes[other].depth <= @nodes[id].depth
-    }
-  }
-
-  prove every id: NodeId {
-    if @offers(top, id) { @indexes[top].offers(@nodes[id].depth, id) }
-  } by {
-    children_are_symbols(self, id)
-  }
-
-  @indexes[top].deepest_node(length)
-}
-
 fn Tree.openings_under(self, top: NodeId) -> Openings {
   proved require @is_in_use(top)
   claim is_index_of(result, @nodes, top, @alphabet)

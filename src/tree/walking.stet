@@ -1,6 +1,37 @@
-// Visits the part of the tree that one block has.
+// Walks down to a text's node, back up from a node, and over all the nodes of a block.
 
 part of tree
+
+// Returns the node for the longest beginning of the text that has one.
+fn Tree.follow(self, text: Str) -> NodeId {
+  claim @stops_at(word_of(text), result)
+
+  var id = root
+  for symbol in text.chars {
+    invariant @is_in_use(id) and @nodes[id].word + _rest.chars.remaining() == word_of(text)
+
+    id = @nodes[id].children.get(symbol) else break
+  }
+
+  id
+}
+
+// Returns the symbols that lead from the root to a node.
+fn Tree.symbols_of(self, id: NodeId) -> List<Char> {
+  proved require id < @nodes.size
+  claim result == @nodes[id].word
+
+  var backward = List<Char>(), at = id
+  while @nodes[at].link is some(link) {
+    invariant at < @nodes.size and @nodes[at].word + backward.reversed() == @nodes[id].word
+    decreases @nodes[at].depth
+
+    backward.push(link.symbol)
+    at = link.parent
+  }
+
+  backward.reversed()
+}
 
 // Returns the codes that begin with the prefix.
 pub fn Tree.codes_in(self, prefix: Str) -> Set<Text> {
