@@ -17,30 +17,66 @@ spec fn codes_before(nodes: [Node], end: Int, prefix: [Char]) -> Int {
   codes_before(nodes, end - 1, prefix) + Int(has_code_at(nodes, end - 1, prefix))
 }
 
-// How a change to one node alters the number of codes that begin with the prefix.
-spec fn gain(before: [Node], after: [Node], id: Int, prefix: [Char]) -> Int {
-  Int(has_code_at(after, id, prefix)) - Int(has_code_at(before, id, prefix))
+// How a change to one node alters the number of codes before `end` that begin with the prefix.
+spec fn gain(before: [Node], after: [Node], changed: NodeId?, end: Int, prefix: [Char]) -> Int {
+  if changed is some(id) and id < end {
+    Int(has_code_at(after, id, prefix)) - Int(has_code_at(before, id, prefix))
+  } else {
+    0
+  }
 }
 
-spec fn has_same_codes_except(before: [Node], after: [Node], a: Int, b: Int) -> Bool {
-  before.size <= after.size and every id, node in after {
-    id == a
-      or id == b
+spec fn has_same_codes_except(before: [Node], after: [Node], parent: Int, leaf: NodeId?) -> Bool {
+  before.size <= after.size and parent != leaf and every id, node in after {
+    id == parent
+      or id == leaf
       or (id < before.size
         and node.is_code() == before[id].is_code()
         and node.word == before[id].word)
   }
 }
 
-proof fn recount(before: [Node], after: [Node], a: Int, b: Int, end: Int, prefix: [Char]) {
-  require has_same_codes_except(before, after, a, b), a != b, 0 <= end <= after.size
+// Every count is right again, once it has the gains of the parent and of its leaf, if there is one.
+proof fn the_counts_follow(
+  was: Tree,
+  nodes: [Node],
+  counts: [Size],
+  parent: NodeId,
+  leaf: NodeId?,
+) {
+  require has_same_codes_except(was.nodes, nodes, parent, leaf), counts.size == nodes.size
+  require every id, node in nodes {
+    if is_used_in(nodes, id) {
+      counts[id]
+        == codes_before(was.nodes, was.nodes.size, node.word)
+          + gain(was.nodes, nodes, parent, nodes.size, node.word)
+          + gain(was.nodes, nodes, leaf, nodes.size, node.word)
+    }
+  }
+
+  claim every id, node in nodes {
+    if is_used_in(nodes, id) { counts[id] == codes_before(nodes, nodes.size, node.word) }
+  } by {
+    recount(was.nodes, nodes, parent, leaf, nodes.size, node.word)
+  }
+}
+
+proof fn recount(
+  before: [Node],
+  after: [Node],
+  parent: NodeId,
+  leaf: NodeId?,
+  end: Int,
+  prefix: [Char],
+) {
+  require has_same_codes_except(before, after, parent, leaf), 0 <= end <= after.size
   decreases end
   claim codes_before(after, end, prefix)
     == codes_before(before, min(end, before.size), prefix)
-      + (if a < end { gain(before, after, a, prefix) } else { 0 })
-      + (if b < end { gain(before, after, b, prefix) } else { 0 })
+      + gain(before, after, parent, end, prefix)
+      + gain(before, after, leaf, end, prefix)
 
-  if end > 0 { recount(before, after, a, b, end - 1, prefix) }
+  if end > 0 { recount(before, after, parent, leaf, end - 1, prefix) }
 }
 
 proof fn a_counted_code_is_below(tree: Tree, id: Int) {

@@ -1,5 +1,4 @@
-// Adds and removes codes, one leaf at a time. Each step keeps the counts and the indexes up to
-// date.
+// Adds and removes codes a leaf at a time, and keeps the counts and the indexes up to date.
 
 part of tree
 
@@ -111,29 +110,8 @@ fn Tree.add_leaf(edit self, parent: NodeId, symbol: Char, blocks: [NodeId]) -> N
   @nodes[parent].add_child(symbol, id, @alphabet)
   reindex(edit @indexes, blocks, @nodes, parent, @alphabet)
 
-  prove is_local_change(old @nodes, @nodes, parent, id)
-  prove every top, openings in @indexes { is_index_of(openings, @nodes, top, @alphabet) } by {
-    an_index_follows_a_local_change(
-      (old @indexes)[top],
-      openings,
-      old @nodes,
-      @nodes,
-      top,
-      parent,
-      id,
-      @alphabet,
-    )
-  }
-
-  prove has_same_codes_except(old @nodes, @nodes, parent, id)
-  prove every other, node in @nodes {
-    if is_used_in(@nodes, other) {
-      @code_counts[other] == codes_before(@nodes, @nodes.size, node.word)
-    }
-  } by {
-    recount(old @nodes, @nodes, parent, id, @nodes.size, node.word)
-  }
-
+  proof the_indexes_follow(old self, @nodes, @indexes, parent, leaf: id)
+  proof the_counts_follow(old self, @nodes, @code_counts, parent, leaf: id)
   id
 }
 
@@ -162,29 +140,8 @@ fn Tree.remove_leaf(edit self, id: NodeId, blocks: [NodeId]) -> NodeId {
   if not @nodes[parent].is_code() { count_code(edit @code_counts, @nodes, parent, -1) }
   reindex(edit @indexes, blocks, @nodes, parent, @alphabet)
 
-  prove is_local_change(old @nodes, @nodes, parent, id)
-  prove every top, openings in @indexes { is_index_of(openings, @nodes, top, @alphabet) } by {
-    an_index_follows_a_local_change(
-      (old @indexes)[top],
-      openings,
-      old @nodes,
-      @nodes,
-      top,
-      parent,
-      id,
-      @alphabet,
-    )
-  }
-
-  prove has_same_codes_except(old @nodes, @nodes, parent, id)
-  prove every other, node in @nodes {
-    if is_used_in(@nodes, other) {
-      @code_counts[other] == codes_before(@nodes, @nodes.size, node.word)
-    }
-  } by {
-    recount(old @nodes, @nodes, parent, id, @nodes.size, node.word)
-  }
-
+  proof the_indexes_follow(old self, @nodes, @indexes, parent, leaf: id)
+  proof the_counts_follow(old self, @nodes, @code_counts, parent, leaf: id)
   parent
 }
 

@@ -145,31 +145,10 @@ fn Tree.set_reserved(edit self, parent: NodeId, symbol: Char, is_reserved: Bool)
   @nodes[parent].set_reserved(symbol, is_reserved, @alphabet)
   count_code(edit @code_counts, @nodes, parent, Int(@nodes[parent].is_code()) - Int(was_code))
   reindex(edit @indexes, blocks, @nodes, parent, @alphabet)
-
-  prove is_local_change(old @nodes, @nodes, parent, -1)
-  prove every top, openings in @indexes { is_index_of(openings, @nodes, top, @alphabet) } by {
-    an_index_follows_a_local_change(
-      (old @indexes)[top],
-      openings,
-      old @nodes,
-      @nodes,
-      top,
-      parent,
-      -1,
-      @alphabet,
-    )
-  }
+  proof the_indexes_follow(old self, @nodes, @indexes, parent, leaf: none)
 
   flag_nodes(edit @nodes, edit @indexes, blocks, inside, is_reserved, @alphabet)
-
-  prove has_same_codes_except(old @nodes, @nodes, parent, -1)
-  prove every other, node in @nodes {
-    if is_used_in(@nodes, other) {
-      @code_counts[other] == codes_before(@nodes, @nodes.size, node.word)
-    }
-  } by {
-    recount(old @nodes, @nodes, parent, -1, @nodes.size, node.word)
-  }
+  proof the_counts_follow(old self, @nodes, @code_counts, parent, leaf: none)
 }
 
 // Returns the nodes of the block whose prefix is a node's word and one more symbol.
