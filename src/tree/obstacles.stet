@@ -63,7 +63,7 @@ pub fn Tree.find_obstacle_outside(self, text: Str, block: Str) -> Obstacle? {
   if not block.starts_with(text) { return @find_obstacle(text) }
 
   top = @node_for(text) else panic("the text begins the block")
-  @obstacle_beside(inner, top)
+  @code_beside(inner, top) else @reserved_beside(inner, top)
 }
 
 // Returns a code that's at or below a node if there is one, and otherwise a reserved prefix.
@@ -87,100 +87,135 @@ fn Tree.obstacle_under(self, top: NodeId) -> Obstacle {
   :reserved(words.text_of(symbols))
 }
 
-// Does the same for the top node, but leaves out the inner one's block. It looks only at what
-// branches off the path between them.
-fn Tree.obstacle_beside(self, inner: NodeId, top: NodeId) -> Obstacle? {
+// Returns a code that's under the top node, and outside the inner one's block. It looks only at
+// what branches off the path between them, and takes the nearest branch that has a code.
+fn Tree.code_beside(self, inner: NodeId, top: NodeId) -> Obstacle? {
   spec stem = @nodes[top].word
   spec start = @nodes[inner].word
 
   proved require @is_under(inner, top)
-  claim if result is some(:code(code)) {
-    @has_code(word_of(code))
+  claim result is none
+    or (result is some(:code(code))
+      and @has_code(word_of(code))
       and stem.is_prefix_of(word_of(code))
-      and not start.is_prefix_of(word_of(code))
-  }
+      and not start.is_prefix_of(word_of(code)))
+  claim if result is none { @has_no_code_beside(inner, top) }
 
-  claim if result is some(:reserved(prefix)) {
-    @has_reserved(word_of(prefix))
-      and words.swallows(stem, word_of(prefix))
-      and not start.is_prefix_of(word_of(prefix))
-  }
-
-  claim result is some(:code(_)) or @has_no_code_beside(inner, top)
-  claim result is not none or @has_no_reserved_beside(inner, top)
-
-  needs_code = @code_counts[top] > @code_counts[inner]
+  // Without this, the search would try every reserved branch before it gave up.
   proof more_codes_lie_outside(@nodes, @nodes.size, stem, start)
+  if @code_counts[top] == @code_counts[inner] { return none }
+
   var id = inner
   while id != top {
-    invariant @is_under(inner, id) and @is_under(id, top)
-    invariant if needs_code {
-      @has_no_code_beside(inner, id)
-    } else {
-      @has_no_reserved_beside(inner, id)
-    }
-
+    invariant @is_under(inner, id) and @is_under(id, top) and @has_no_code_beside(inner, id)
     decreases @nodes[id].depth
 
-    Link { parent, symbol } = @nodes[id].link else panic("the top node is above this one")
-    if @sibling_of(id, parent, needs_code) is some(sibling) { return @obstacle_under(sibling) }
-
-    // The inner block's own prefix is kept just above it, and is the only one here that's in it.
-    if not needs_code
-        and @reserved_at(parent, if id == inner { symbol } else { none }) is some(prefix) {
-      return :reserved(prefix)
-    }
-
+    Link { parent, .. } = @nodes[id].link else panic("the top node is above this one")
+    if @sibling_with_a_code(id, parent) is some(sibling) { return @obstacle_under(sibling) }
     id = parent
   }
 
   none
 }
 
-// Returns another child of the node's parent, and one that leads to a code if that's needed.
-fn Tree.sibling_of(self, id: NodeId, parent: NodeId, needs_code: Bool) -> NodeId? {
-  proved require id < @nodes.size and @nodes[id].link is some(link) and link.parent == parent
+// Returns a reserved prefix that the top node's word swallows, and that's outside the inner one's
+// block. No code lies beside that block, so any branch off the path between them leads to one.
+fn Tree.reserved_beside(self, inner: NodeId, top: NodeId) -> Obstacle? {
+  spec stem = @nodes[top].word
+  spec start = @nodes[inner].word
+
+  proved require @is_under(inner, top) and @has_no_code_beside(inner, top)
+  claim result is none
+    or (result is some(:reserved(prefix))
+      and @has_reserved(word_of(prefix))
+      and words.swallows(stem, word_of(prefix))
+      and not start.is_prefix_of(word_of(prefix)))
+  claim if result is none { @has_no_reserved_beside(inner, top) }
+
+  var id = inner
+  while id != top {
+    invariant @is_under(inner, id) and @is_under(id, top) and @has_no_reserved_beside(inner, id)
+    decreases @nodes[id].depth
+
+    Link { parent, .. } = @nodes[id].link else panic("the top node is above this one")
+    if @any_sibling(id, parent) is some(sibling) { return @obstacle_under(sibling) }
+    if @reserved_outside(inner, parent) is some(prefix) { return :reserved(prefix) }
+    id = parent
+  }
+
+  none
+}
+
+// Returns the first other child of the node's parent that leads to a code.
+fn Tree.sibling_with_a_code(self, id: NodeId, parent: NodeId) -> NodeId? {
+  proved require @is_child(id, parent)
   claim if result is some(sibling) {
-    @is_under(sibling, parent)
-      and @nodes[sibling].depth == @nodes[id].depth
-      and @nodes[sibling].word != @nodes[id].word
-      and (@code_counts[sibling] > 0 or not needs_code)
+    @is_sibling(sibling, id, parent) and @code_counts[sibling] > 0
   }
 
   claim result is not none or every other, node in @nodes {
-    if @is_under(other, parent) and other != parent and (node.is_code() or not needs_code) {
-      @is_under(other, id)
-    }
+    if @is_under(other, parent) and node.is_code() { @is_under(other, id) }
   }
 
   for symbol, child in @nodes[parent].children {
     prove @nodes[parent].children.get(symbol) == child and child < @nodes.size
-    if child != id and (@code_counts[child] > 0 or not needs_code) { return child }
+    if child != id and @code_counts[child] > 0 { return child }
   }
 
   proof all_else_is_under_a_child(self, parent)
   none
 }
 
-// Returns a reserved prefix that a node keeps, other than one that ends with this symbol.
-fn Tree.reserved_at(self, id: NodeId, excepted: Char?) -> Text? {
-  proved require id < @nodes.size
+// Returns the first other child of the node's parent.
+fn Tree.any_sibling(self, id: NodeId, parent: NodeId) -> NodeId? {
+  proved require @is_child(id, parent)
+  claim if result is some(sibling) { @is_sibling(sibling, id, parent) }
+  claim result is not none or every other in 0..@nodes.size {
+    if @is_under(other, parent) and other != parent { @is_under(other, id) }
+  }
+
+  for symbol, child in @nodes[parent].children {
+    prove @nodes[parent].children.get(symbol) == child and child < @nodes.size
+    if child != id { return child }
+  }
+
+  proof all_else_is_under_a_child(self, parent)
+  none
+}
+
+// Returns the first reserved prefix that's outside the inner node's block, of those that a node
+// above it keeps. Such a prefix can only be in the block by leading straight to the inner node.
+fn Tree.reserved_outside(self, inner: NodeId, keeper: NodeId) -> Text? {
+  spec start = @nodes[inner].word
+
+  proved require @is_under(inner, keeper) and inner != keeper
   claim if result is some(prefix) {
-    @nodes[id].keeps(word_of(prefix)) and word_of(prefix)[@nodes[id].depth] != excepted
+    @nodes[keeper].keeps(word_of(prefix)) and not start.is_prefix_of(word_of(prefix))
   }
 
   claim result is not none or every symbol: Char {
-    if @nodes[id].reserves(symbol) { symbol == excepted }
+    if @nodes[keeper].reserves(symbol) { @nodes[keeper].word + [symbol] == start }
   }
 
-  reserved = try @nodes[id].reserved
+  children = @nodes[keeper].children
+  reserved = try @nodes[keeper].reserved
   for symbol in reserved.value {
-    invariant every other in reserved.value { _rest.has(other) or other == excepted }
+    invariant every other in reserved.value { _rest.has(other) or children.get(other) == inner }
 
-    if symbol != excepted { return words.text_of(@symbols_of(id) + [symbol]) }
+    if children.get(symbol) != inner { return words.text_of(@symbols_of(keeper) + [symbol]) }
   }
 
   none
+}
+
+spec fn Tree.is_child(self, id: Int, parent: Int) -> Bool {
+  0 <= id < @nodes.size and @nodes[id].link is some(link) and link.parent == parent
+}
+
+spec fn Tree.is_sibling(self, other: Int, id: Int, parent: Int) -> Bool {
+  @is_under(other, parent)
+    and @nodes[other].depth == @nodes[id].depth
+    and @nodes[other].word != @nodes[id].word
 }
 
 // Every code that's under the top node is in the inner one's block.
