@@ -50,8 +50,7 @@ pub fn CodeBook.renumber(edit self, from: Str, to: Str) -> ignorable Size fails 
 
   prefixes = @prefix_moves(from, to)
   proof only_what_stays_can_be_in_the_way(self, from, to)
-  if @code_in_the_way(codes, prefixes, from, to) is some(code) { fail :stored(code) }
-  if @reserved_in_the_way(codes, prefixes, from, to) is some(prefix) { fail :reserved(prefix) }
+  if @reason_not_to_move(codes, prefixes, from, to) is some(reason) { fail reason }
 
   proof the_moves_fit(self, codes, prefixes, from, to)
   @make_moves(codes, prefixes)
@@ -91,63 +90,86 @@ fn moves_of(texts: Set<Text>, from: Str, to: Str) -> List<Move> {
   moves
 }
 
-// Returns a stored code that isn't moving, and would clash with one of the codes, or failing that,
-// swallow one of the prefixes.
-fn CodeBook.code_in_the_way(self, codes: [Move], prefixes: [Move], from: Str, to: Str) -> Text? {
-  proved require @are_code_moves(codes, from, to) and @are_prefix_moves(prefixes, from, to)
-  proved require not @would_empty(from, to)
-  claim if result is some(stored) { @is_code_in_the_way(stored, from, to) }
-  claim if result is some(stored) { @puts_clashes_first(stored, from, to) }
-  claim if result is none {
-    every stored, _ in @values { not @is_code_in_the_way(stored, from, to) }
-  }
-
-  for move in codes {
-    if @obstacle_to(move, from) is some(:code(stored)) { return stored }
-  }
-
-  for move in prefixes {
-    if @code_that_swallows(move.after) is some(stored) and not stored.starts_with(from) {
-      return stored
-    }
-  }
-
-  none
-}
-
-// Returns a reserved prefix that isn't moving, and would be swallowed by one of the codes, or
-// failing that, overlap one of the prefixes.
-fn CodeBook.reserved_in_the_way(
+// Names something that isn't moving and is in the way. The four kinds are reported in this order.
+fn CodeBook.reason_not_to_move(
   self,
   codes: [Move],
   prefixes: [Move],
   from: Str,
   to: Str,
-) -> Text? {
+) -> RenumberError? {
   proved require @are_code_moves(codes, from, to) and @are_prefix_moves(prefixes, from, to)
-  proved require not @would_empty(from, to)
-  proved require every stored, _ in @values { not @is_code_in_the_way(stored, from, to) }
-  claim if result is some(other) { @is_reserved_in_the_way(other, from, to) }
-  claim if result is some(other) { @puts_swallowed_first(other, from, to) }
-  claim if result is none {
-    every other in @reserved { not @is_reserved_in_the_way(other, from, to) }
+  proved require @can_spell(from) and @can_spell(to) and not @would_empty(from, to)
+  claim if result is some(reason) {
+    reason is :stored(_) | :reserved(_) and @prevents_renumbering(from, to, reason)
   }
 
+  claim if result is none {
+    (every stored, _ in @values { not @is_code_in_the_way(stored, from, to) })
+      and every other in @reserved { not @is_reserved_in_the_way(other, from, to) }
+  }
+
+  obstacle = @obstacle_to_codes(codes, from, to)
+
+  // 1. A moving code would clash with a stored one.
+  if obstacle is some(:code(stored)) { return :stored(stored) }
+
+  // 2. A stored code would swallow a moving block.
+  if @code_that_swallows_any(prefixes, from) is some(stored) { return :stored(stored) }
+
+  // 3. A moving code would swallow a reserved block.
+  if obstacle is some(:reserved(other)) { return :reserved(other) }
+
+  // 4. A moving block would overlap a reserved one.
+  if @reserved_that_overlaps_any(prefixes, from) is some(other) { return :reserved(other) }
+
+  none
+}
+
+// Returns the first clash that any of the codes would meet, or if there's none, the first reserved
+// prefix that one would swallow.
+fn CodeBook.obstacle_to_codes(self, codes: [Move], from: Str, to: Str) -> Obstacle? {
+  proved require @are_code_moves(codes, from, to) and not @would_empty(from, to)
+  claim if result is some(:code(stored)) {
+    @has(stored) and not stored.starts_with(from) and @clashes_with_a_move(stored, from, to)
+  }
+
+  claim if result is some(:reserved(other)) {
+    @is_reserved(other) and not other.starts_with(from) and @is_swallowed_by_a_move(other, from, to)
+  }
+
+  claim result is some(:code(_)) or every stored, _ in @values {
+    stored.starts_with(from) or not @clashes_with_a_move(stored, from, to)
+  }
+
+  claim result is not none or every other in @reserved {
+    other.starts_with(from) or not @is_swallowed_by_a_move(other, from, to)
+  }
+
+  var swallowed: Text? = none
   for at, move in codes {
-    invariant every other in @reserved {
+    invariant every stored, _ in @values {
+      every done in codes[..at] { stored.starts_with(from) or not clashes(stored, done.after) }
+    }
+
+    invariant if swallowed is some(other) {
+      @is_reserved(other)
+        and not other.starts_with(from)
+        and @is_swallowed_by_a_move(other, from, to)
+    }
+
+    invariant swallowed is not none or every other in @reserved {
       every done in codes[..at] { other.starts_with(from) or not swallows(done.after, other) }
     }
 
-    obstacle = @obstacle_to(move, from)
-    prove if obstacle is some(:code(stored)) { @is_code_in_the_way(stored, from, to) }
-    if obstacle is some(:reserved(other)) { return other }
+    match @obstacle_to(move, from) {
+      some(:code(stored)) => return :code(stored)
+      some(:reserved(other)) => if swallowed is none { swallowed = other }
+      none => {}
+    }
   }
 
-  for move in prefixes {
-    if first_outside(@reserved_that_overlap(move.after), from) is some(other) { return other }
-  }
-
-  none
+  :reserved(try swallowed)
 }
 
 // Returns a stored code that isn't moving and would clash with this one, or if there's none, a
@@ -178,6 +200,46 @@ fn CodeBook.obstacle_to(self, move: Move, from: Str) -> Obstacle? {
   proof tree_agrees(self, from)
   proof tree_agrees(self, move.after)
   @tree.find_obstacle_outside(move.after, from)
+}
+
+// Returns a stored code that isn't moving, and would swallow one of the prefixes.
+fn CodeBook.code_that_swallows_any(self, prefixes: [Move], from: Str) -> Text? {
+  claim if result is some(stored) {
+    @has(stored)
+      and not stored.starts_with(from)
+      and any move in prefixes { swallows(stored, move.after) }
+  }
+
+  claim result is not none or every stored, _ in @values {
+    every move in prefixes { stored.starts_with(from) or not swallows(stored, move.after) }
+  }
+
+  for move in prefixes {
+    if @code_that_swallows(move.after) is some(stored) and not stored.starts_with(from) {
+      return stored
+    }
+  }
+
+  none
+}
+
+// Returns a reserved prefix that isn't moving, and would overlap one of the prefixes.
+fn CodeBook.reserved_that_overlaps_any(self, prefixes: [Move], from: Str) -> Text? {
+  claim if result is some(other) {
+    @is_reserved(other)
+      and not other.starts_with(from)
+      and any move in prefixes { clashes(other, move.after) }
+  }
+
+  claim result is not none or every other in @reserved {
+    every move in prefixes { other.starts_with(from) or not clashes(other, move.after) }
+  }
+
+  for move in prefixes {
+    if first_outside(@reserved_that_overlap(move.after), from) is some(other) { return other }
+  }
+
+  none
 }
 
 fn first_outside(texts: Set<Text>, prefix: Str) -> Text? {
