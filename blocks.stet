@@ -89,40 +89,6 @@ fn CodeBook.codes_in(self, prefix: Str) -> Set<Text> {
   @tree.codes_in(prefix)
 }
 
-fn CodeBook.entry_for(self, code: Str) -> Entry<Value> {
-  from self
-
-  at = @values.position(code) else panic("only a stored code has an entry")
-  Entry { code: @values.key_at(at), value: @values.value_at(at) }
-}
-
-// Sorts texts that are in the alphabet, and of which none begins another.
-fn CodeBook.in_order(self, texts: Set<Text>) -> List<Text> {
-  proved require every text in texts { @is_well_formed(text) }
-  proved require is_prefix_free(texts)
-  claim every text: Text { result.has(text) == texts.has(text) }
-  claim every j in 0..result.size {
-    every i in 0..j { @comes_before(result[i], result[j]) }
-  }
-
-  var keyed = List<(List<Size>, Text)>()
-  for text in texts { keyed.push((@tree.alphabet.sort_key(text), text)) }
-
-  prove keyed.all_distinct(((_, text)) => text)
-  proof keys_can_be_sorted(keyed)
-  keyed.sort_with((a, b) => a.0 < b.0)
-  proof sorted_keys_order_their_texts(self, keyed, texts)
-  keyed.map(((_, text)) => text)
-}
-
-spec fn is_prefix_free(texts: Set<Text>) -> Bool {
-  every a in texts {
-    every b in texts {
-      if b.starts_with(a) { a == b }
-    }
-  }
-}
-
 pub spec fn CodeBook.could_suggest(self, code: Str, prefix: Str, length: Int) -> Bool {
   code.char_count() == length
     and code.starts_with(prefix)

@@ -301,7 +301,7 @@ pub fn CodeBook.recognize(self, input: Str) -> Reading<Value> {
       code = input.first_chars(length)
       proof words.first_chars_are_first_symbols(input, length)
       proof tree_agrees(self, code)
-      :found(Entry { code, value: @values[code] })
+      :found(@entry_for(code))
     }
     :unfinished => :unfinished
     :unknown => :unknown
@@ -361,12 +361,47 @@ pub fn CodeBook.read(self, stream: Str) -> List<Entry<Value>> fails ReadError {
   entries
 }
 
+// The entry borrows the book's own copy of the code, so it can outlive the one that was given.
+fn CodeBook.entry_for(self, code: Str) -> Entry<Value> {
+  from self
+
+  at = @values.position(code) else panic("only a stored code has an entry")
+  Entry { code: @values.key_at(at), value: @values.value_at(at) }
+}
+
+// Sorts texts that are in the alphabet, and of which none begins another.
+fn CodeBook.in_order(self, texts: Set<Text>) -> List<Text> {
+  proved require every text in texts { @is_well_formed(text) }
+  proved require is_prefix_free(texts)
+  claim every text: Text { result.has(text) == texts.has(text) }
+  claim every j in 0..result.size {
+    every i in 0..j { @comes_before(result[i], result[j]) }
+  }
+
+  var keyed = List<(List<Size>, Text)>()
+  for text in texts { keyed.push((@tree.alphabet.sort_key(text), text)) }
+
+  prove keyed.all_distinct(((_, text)) => text)
+  proof keys_can_be_sorted(keyed)
+  keyed.sort_with((a, b) => a.0 < b.0)
+  proof sorted_keys_order_their_texts(self, keyed, texts)
+  keyed.map(((_, text)) => text)
+}
+
 // The claims above are written in terms of these definitions, which are never compiled.
 
 pub spec fn clashes(a: Str, b: Str) -> Bool { a.starts_with(b) or b.starts_with(a) }
 
 // The code begins a longer prefix, so it would leave no room for that block.
 pub spec fn swallows(code: Str, prefix: Str) -> Bool { prefix.starts_with(code) and prefix != code }
+
+spec fn is_prefix_free(texts: Set<Text>) -> Bool {
+  every a in texts {
+    every b in texts {
+      if b.starts_with(a) { a == b }
+    }
+  }
+}
 
 pub spec fn CodeBook.is_reserved(self, prefix: Str) -> Bool { @reserved.has(prefix) }
 
