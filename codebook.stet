@@ -296,13 +296,10 @@ pub fn CodeBook.recognize(self, input: Str) -> Reading<Value> {
   }
 
   proof tree_agrees(self, input)
-  match @tree.start_of(input) {
-    :code(length) => {
-      code = input.first_chars(length)
-      proof words.first_chars_are_first_symbols(input, length)
-      proof tree_agrees(self, code)
-      :found(@entry_for(code))
-    }
+  (start, code) = @tree.start_of(input)
+  proof tree_agrees(self, code)
+  match start {
+    :code => :found(@entry_for(code))
     :unfinished => :unfinished
     :unknown => :unknown
   }
@@ -349,7 +346,7 @@ pub fn CodeBook.read(self, stream: Str) -> List<Entry<Value>> fails ReadError {
     proof ungrouping_splits(self, stream.bytes[..at + size], at)
     proof a_bad_code_spoils_the_stream(self, stream, at)
     match start {
-      :code(_) => entries.push(@entry_for(code))
+      :code => entries.push(@entry_for(code))
       :unfinished => fail :unfinished(at)
       :unknown => fail :unknown(at)
     }

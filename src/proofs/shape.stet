@@ -22,6 +22,13 @@ spec fn Tree.ancestor(self, id: Int, depth: Int) -> Int {
   }
 }
 
+proof fn a_child_adds_its_symbol(tree: Tree, parent: Int, symbol: Char) {
+  require tree.is_in_use(parent)
+  claim if tree.nodes[parent].children.get(symbol) is some(child) {
+    tree.is_in_use(child) and tree.nodes[child].word == tree.nodes[parent].word + [symbol]
+  }
+}
+
 // If one node's word begins a deeper one's, then it has a child that leads there.
 proof fn has_a_child_toward(tree: Tree, upper: Int, lower: Int) {
   require tree.is_in_use(upper), tree.is_in_use(lower)

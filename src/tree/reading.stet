@@ -2,23 +2,27 @@
 
 part of tree
 
-// How a text starts: with a code of this length, with only part of one, or with neither.
-pub type Start = code(Size) | unfinished | unknown
+// How a text starts: with a code, with only part of one, or with neither.
+pub type Start = code | unfinished | unknown
 
-// This looks no further into the text than the end of its first code.
-pub fn Tree.start_of(self, text: Str) -> Start {
+// Also returns as much of the text as the tree has, which is the code if there is one. It looks no
+// further into the text than that.
+pub fn Tree.start_of(self, text: Str) -> (Start, Str) {
+  from text
+
   spec input = word_of(text)
 
-  claim if result is :code(length) { length <= input.size and @has_code(input[..length]) }
+  claim text.starts_with(result.1)
+  claim if result.0 is :code { @has_code(word_of(result.1)) }
   claim every word: List<Char> {
-    if @has_code(word) and word.is_prefix_of(input) { result is :code(_) }
+    if @has_code(word) and word.is_prefix_of(input) { result.0 is :code }
   }
 
-  claim if result is :unfinished {
+  claim if result.0 is :unfinished {
     any word: List<Char> { @has_code(word) and input.is_prefix_of(word) }
   }
 
-  claim if result is :unknown {
+  claim if result.0 is :unknown {
     every word: List<Char> {
       if @has_code(word) { not clash(word, input) }
     }
@@ -27,12 +31,10 @@ pub fn Tree.start_of(self, text: Str) -> Start {
   id = @follow(text)
   proof only_the_stop_can_begin(self, input, id)
   proof codes_that_clash_are_counted(self, input, id)
+  proof words.first_chars_are_first_symbols(text, @nodes[id].depth)
 
-  node = @nodes[id]
-  if node.is_code() { return :code(node.depth) }
-
-  is_all_read = text.first_chars(node.depth).size == text.size
-  if is_all_read and @code_counts[id] > 0 { :unfinished } else { :unknown }
+  followed = text.first_chars(@nodes[id].depth)
+  (@start_at(id, is_all_read: followed.size == text.size), followed)
 }
 
 // Says how a text would start without its grouping, and how many bytes it took to find that out.
@@ -40,7 +42,7 @@ pub fn Tree.start_of(self, text: Str) -> Start {
 pub fn Tree.start_of_grouped(self, text: Str, edit symbols: Text) -> (Start, Size) {
   claim result.1 <= text.size and text.is_boundary(result.1)
   claim symbols.bytes == @alphabet.ungrouped(text.bytes[..result.1])
-  claim (result.0 is :code(_)) == @has_code(word_of(symbols))
+  claim (result.0 is :code) == @has_code(word_of(symbols))
   claim if result.0 is :unfinished {
     result.1 == text.size
       and any word: List<Char> { @has_code(word) and word_of(symbols).is_prefix_of(word) }
@@ -65,14 +67,22 @@ pub fn Tree.start_of_grouped(self, text: Str, edit symbols: Text) -> (Start, Siz
 
     symbols.push_char(character)
     prove word_of(symbols) == @nodes[id].word + [character]
+    proof a_child_adds_its_symbol(self, id, character)
     id = @nodes[id].children.get(character) else {
       proof codes_that_clash_are_counted(self, word_of(symbols), id)
-      return (:unknown, end)
+      return (@start_at(id, is_all_read: false), end)
     }
 
-    if @nodes[id].is_code() { return (:code(@nodes[id].depth), end) }
+    if @nodes[id].is_code() { break }
   }
 
   proof codes_that_clash_are_counted(self, word_of(symbols), id)
-  (if @code_counts[id] > 0 { :unfinished } else { :unknown }, end)
+  (@start_at(id, is_all_read: end == text.size), end)
+}
+
+// Says how a text starts, given the node where it stops, and whether it ends there. A node that has
+// only reserved prefixes below it leads to no code.
+fn Tree.start_at(self, stop: NodeId, is_all_read: Bool) -> Start {
+  if @nodes[stop].is_code() { return :code }
+  if is_all_read and @code_counts[stop] > 0 { :unfinished } else { :unknown }
 }
