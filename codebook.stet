@@ -133,17 +133,11 @@ pub fn CodeBook.entries(self) -> List<Entry<Value>> {
     every i in 0..j { @comes_before(result[i].code, result[j].code) }
   }
 
-  var keyed = List<(List<Size>, Entry<Value>)>()
-  for code, value in @values {
-    proof tree.codes_are_in_the_alphabet(@tree, word_of(code))
-    keyed.push((@tree.alphabet.sort_key(code), Entry { code, value }))
+  prove every code, _ in @values { @is_well_formed(code) } by {
+    tree.codes_are_in_the_alphabet(@tree, word_of(code))
   }
 
-  prove keyed.all_distinct(((_, entry)) => entry.code)
-  proof keys_can_be_sorted(keyed)
-  keyed.sort_with((a, b) => a.0 < b.0)
-  proof sorted_keys_order_their_codes(self, keyed)
-  keyed.map(((_, entry)) => entry)
+  @in_order(@values.map((code, value) => Entry { code, value }), entry => entry.code)
 }
 
 // Returns why `insert` would refuse this code, or none if the code is free.
@@ -366,23 +360,35 @@ fn CodeBook.entry_for(self, code: Str) -> Entry<Value> {
   Entry { code: @values.key_at(at), value: @values.value_at(at) }
 }
 
-// Sorts texts that are in the alphabet, and of which none begins another.
-fn CodeBook.in_order(self, texts: Set<Text>) -> List<Text> {
-  proved require every text in texts { @is_well_formed(text) }
-  proved require is_prefix_free(texts)
-  claim every text: Text { result.has(text) == texts.has(text) }
-  claim every j in 0..result.size {
-    every i in 0..j { @comes_before(result[i], result[j]) }
+// Sorts items by their texts, which are in the alphabet, and of which none begins another.
+fn CodeBook.in_order<Value: Owned, Item: Copy>(
+  self,
+  items: [Item],
+  text_of: pure fn(Item) -> Str,
+) -> List<Item> {
+  proved require every item in items { @is_well_formed(text_of(item)) }
+  proved require items.all_distinct(item => text_of(item))
+  proved require every a in items {
+    every b in items {
+      if text_of(b).starts_with(text_of(a)) { text_of(a) == text_of(b) }
+    }
   }
 
-  var keyed = List<(List<Size>, Text)>()
-  for text in texts { keyed.push((@tree.alphabet.sort_key(text), text)) }
+  claim is_permutation(result, items)
+  claim every item in items {
+    any sorted in result { text_of(sorted) == text_of(item) }
+  }
 
-  prove keyed.all_distinct(((_, text)) => text)
+  claim every j in 0..result.size {
+    every i in 0..j { @comes_before(text_of(result[i]), text_of(result[j])) }
+  }
+
+  var keyed = items.map(item => (@tree.alphabet.sort_key(text_of(item)), item))
+  prove keyed.all_distinct(((_, item)) => text_of(item))
   proof keys_can_be_sorted(keyed)
   keyed.sort_with((a, b) => a.0 < b.0)
-  proof sorted_keys_order_their_texts(self, keyed, texts)
-  keyed.map(((_, text)) => text)
+  proof sorted_keys_order_their_texts(self, keyed, text_of)
+  keyed.map(((_, item)) => item)
 }
 
 // The claims above are written in terms of these definitions, which are never compiled.

@@ -31,7 +31,9 @@ pub fn CodeBook.reserved_prefixes(self) -> List<Text> {
     tree.reserved_are_in_the_alphabet(@tree, word_of(prefix))
   }
 
-  @in_order(@reserved)
+  // They're sorted as borrows, so that each is only copied once.
+  prefixes = @reserved.map(prefix => prefix[..])
+  @in_order(prefixes, prefix => prefix).map(prefix => copy prefix)
 }
 
 // Reserves a block. Its entries stay, and its free codes can still be stored by hand.

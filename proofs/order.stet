@@ -35,36 +35,26 @@ proof fn keys_can_be_sorted<Item: Exact>(keyed: [(List<Size>, Item)]) {
   claim is_strict_weak_order(keyed, (a, b) => a.0 < b.0)
 }
 
-proof fn sorted_keys_order_their_codes<Value: Owned>(
+proof fn sorted_keys_order_their_texts<Value: Owned, Item: Exact>(
   book: CodeBook<Value>,
-  keyed: [(List<Size>, Entry<Value>)],
+  keyed: [(List<Size>, Item)],
+  text_of: fn(Item) -> Str,
 ) {
-  require every (key, entry) in keyed {
-    book.holds(entry) and book.tree.alphabet.spells(key, word_of(entry.code))
+  require every (key, item) in keyed {
+    text_of(item).size <= Size.max_items()
+      and book.tree.alphabet.spells(key, word_of(text_of(item)))
   }
 
-  require keyed.all_distinct(((_, entry)) => entry.code), keyed.sorted((a, b) => a.0 < b.0)
+  require every (_, a) in keyed {
+    every (_, b) in keyed {
+      if text_of(b).starts_with(text_of(a)) { text_of(a) == text_of(b) }
+    }
+  }
+
+  require keyed.all_distinct(((_, item)) => text_of(item)), keyed.sorted((a, b) => a.0 < b.0)
   claim every j in 0..keyed.size {
-    every i in 0..j { book.comes_before(keyed[i].1.code, keyed[j].1.code) }
+    every i in 0..j { book.comes_before(text_of(keyed[i].1), text_of(keyed[j].1)) }
   } by {
-    keys_order_their_codes(book, keyed[i].1.code, keyed[i].0, keyed[j].1.code, keyed[j].0)
-  }
-}
-
-proof fn sorted_keys_order_their_texts<Value: Owned>(
-  book: CodeBook<Value>,
-  keyed: [(List<Size>, Text)],
-  texts: Set<Text>,
-) {
-  require is_prefix_free(texts)
-  require every (key, text) in keyed {
-    texts.has(text) and book.tree.alphabet.spells(key, word_of(text))
-  }
-
-  require keyed.all_distinct(((_, text)) => text), keyed.sorted((a, b) => a.0 < b.0)
-  claim every j in 0..keyed.size {
-    every i in 0..j { book.comes_before(keyed[i].1, keyed[j].1) }
-  } by {
-    keys_order_their_codes(book, keyed[i].1, keyed[i].0, keyed[j].1, keyed[j].0)
+    keys_order_their_codes(book, text_of(keyed[i].1), keyed[i].0, text_of(keyed[j].1), keyed[j].0)
   }
 }
