@@ -25,8 +25,7 @@ pub fn text_of(word: [Char]) -> Text {
     words_decide(other, result)
   }
 
-  text = Text.from_chars(word)
-  text
+  Text.from_chars(word)
 }
 
 // Returns all but the last symbol of a text, and that symbol.

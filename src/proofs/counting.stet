@@ -60,7 +60,7 @@ proof fn free_extensions(tree: Tree, top: Int, index: Openings, word: [Char]) {
   spec start = tree.nodes[top].word
 
   require tree.is_in_use(top), is_index_of(index, tree.nodes, top, tree.alphabet)
-  require word.size <= 1 << 56
+  require word.size <= Size.largest()  // An index only describes depths that are Sizes.
 
   claim tree.alphabet.symbols.count(symbol => tree.is_free_in(start, word + [symbol]))
     == (if tree.is_free_in(start, word) { tree.alphabet.symbols.size } else { 0 })
@@ -154,7 +154,7 @@ proof fn free_extensions_add_up(tree: Tree, top: Int, index: Openings, stems: [L
   spec start = tree.nodes[top].word
 
   require tree.is_in_use(top), is_index_of(index, tree.nodes, top, tree.alphabet)
-  require every word in stems { word.size <= 1 << 56 }
+  require every word in stems { word.size <= Size.largest() }
   decreases stems.size
 
   claim stems.sum(

@@ -89,7 +89,10 @@ pub fn Tree.reserve(edit self, prefix: Str) {
   }
 
   (stem, symbol) = words.split_last(prefix)
-  if @node_for(stem) is none { @add(stem) }  // It's a code only until its symbol is reserved.
+
+  // The stem needs a node to keep the symbol, and only `add` makes nodes. Its new leaf looks like a
+  // code, but stops being one as soon as the symbol is reserved.
+  if @node_for(stem) is none { @add(stem) }
   parent = @node_for(stem) else panic("the stem has a node")
   proof a_block_that_overlaps_no_other_can_toggle(self, parent, symbol)
   @set_reserved(parent, symbol, true)
@@ -110,9 +113,15 @@ pub fn Tree.release(edit self, prefix: Str) {
   parent = @node_for(stem) else panic("the stem has a node")
   proof a_reserved_block_can_toggle(self, parent, symbol)
   @set_reserved(parent, symbol, false)
+
+  // If the stem's node was only there for this prefix, it's now a bare leaf, which looks like a
+  // code though nobody stored one. Removing that code takes away the nodes that only the prefix
+  // needed.
   if @nodes[parent].is_code() { @remove(stem) }
 }
 
+// Reserves or releases the block whose prefix is a node's word and one more symbol. No node comes
+// or goes, but a leaf is a code just when it keeps no prefix, so the counts may change.
 fn Tree.set_reserved(edit self, parent: NodeId, symbol: Char, is_reserved: Bool) {
   spec stem = (old @nodes)[parent].word
   spec prefix = stem + [symbol]
