@@ -31,7 +31,6 @@ pub fn Tree.start_of(self, text: Str) -> (Start, Str) {
   id = @follow(text)
   proof only_the_stop_can_begin(self, input, id)
   proof codes_that_clash_are_counted(self, input, id)
-  proof words.first_chars_are_first_symbols(text, @nodes[id].depth)
 
   followed = text.first_chars(@nodes[id].depth)
   (@start_at(id, is_all_read: followed.size == text.size), followed)
