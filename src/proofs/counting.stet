@@ -37,6 +37,14 @@ proof fn children_are_symbols(tree: Tree, id: Int) {
   prove is_permutation(keys, used)
 }
 
+proof fn there_is_room_for_a_child(tree: Tree, id: Int, symbol: Char) {
+  require 0 <= id < tree.nodes.size
+  require tree.alphabet.symbols.has(symbol), not tree.nodes[id].children.has(symbol)
+  claim tree.nodes[id].children.size < tree.alphabet.symbols.size
+
+  children_are_symbols(tree, id)
+}
+
 // A word is free if it extends a free word by one symbol, or ends at an opening.
 proof fn free_with_one_more(tree: Tree, word: [Char], symbol: Char) {
   spec stop = tree.nodes[tree.stop_of(word)]

@@ -93,7 +93,7 @@ fn Tree.add_leaf(edit self, parent: NodeId, symbol: Char, blocks: [NodeId]) -> N
         or ((old self).has_code(word) and word != (old @nodes)[parent].word))
   }
 
-  proof children_are_symbols(self, parent)
+  proof there_is_room_for_a_child(self, parent, symbol)
   proof nothing_lies_past_an_opening(self, @nodes[parent].word + [symbol], parent)
   leaf = Node {
     link: Link { parent, symbol },
@@ -101,6 +101,8 @@ fn Tree.add_leaf(edit self, parent: NodeId, symbol: Char, blocks: [NodeId]) -> N
     is_in_reserved_block: @nodes[parent].is_in_reserved_block or @nodes[parent].reserves(symbol),
     word: proof_only(@nodes[parent].word + [symbol]),
   }
+
+  prove leaf.fits(@alphabet)  // An importer's release needs this.
 
   if not @nodes[parent].is_code() { count_code(edit @code_counts, @nodes, parent, 1) }
   id = @spare.pop() else @nodes.size
