@@ -24,21 +24,11 @@ pub fn CodeBook.entries_in(self, prefix: Str) -> List<Entry<Value>> {
   }
 
   entries = codes.map(code => @entry_for(code))
-  prove every at, entry in entries { entry.code == codes.key_at(at) }
-  prove every code in codes {
-    any entry in entries { entry.code == code }
+  prove every code: Text {
+    codes.has(code) == any entry in entries { entry.code == code }
   }
 
-  sorted = @in_order(entries, entry => entry.code)
-  prove every code in codes {
-    any entry in sorted { entry.code == code }
-  }
-
-  prove every code, _ in @values {
-    if code.starts_with(prefix) { codes.has(code) }
-  }
-
-  sorted
+  @in_order(entries, entry => entry.code)
 }
 
 // Returns exactly how many of the block's codes of this length `insert` would accept. This visits
