@@ -72,11 +72,11 @@ pub fn Tree.start_of_grouped(self, text: Str, edit symbols: Text) -> (Start, Siz
       return (@start_at(id, is_all_read: false), end)
     }
 
-    if @nodes[id].is_code() { break }
+    if @nodes[id].is_code() { return (@start_at(id, is_all_read: end == text.size), end) }
   }
 
   proof codes_that_clash_are_counted(self, word_of(symbols), id)
-  (@start_at(id, is_all_read: end == text.size), end)
+  (@start_at(id, is_all_read: true), end)
 }
 
 // Says how a text starts, given the node where it stops, and whether it ends there. A node that has
