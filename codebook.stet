@@ -374,7 +374,10 @@ fn CodeBook.in_order<Value: Owned, Item: Copy>(
     }
   }
 
-  claim is_permutation(result, items)
+  claim result.size == items.size and every sorted in result {
+    any item in items { identical(sorted, item) }
+  }
+
   claim every item in items {
     any sorted in result { text_of(sorted) == text_of(item) }
   }
@@ -383,7 +386,16 @@ fn CodeBook.in_order<Value: Owned, Item: Copy>(
     every i in 0..j { @comes_before(text_of(result[i]), text_of(result[j])) }
   }
 
-  var keyed = items.map(item => (@tree.alphabet.sort_key(text_of(item)), item))
+  var keyed = List<(List<Size>, Item)>()
+  keyed.reserve(items.size)
+  for done, item in items {
+    invariant keyed.size == done and every at, pair in keyed {
+      identical(pair.1, items[at]) and @tree.alphabet.spells(pair.0, word_of(text_of(pair.1)))
+    }
+
+    keyed.push((@tree.alphabet.sort_key(text_of(item)), item))
+  }
+
   prove keyed.all_distinct(((_, item)) => text_of(item))
   proof keys_can_be_sorted(keyed)
   keyed.sort_with((a, b) => a.0 < b.0)
