@@ -4,22 +4,10 @@
 set -eu
 
 build=${BUILD_IMPORTER:-stet build --dev src/main.stet -o out/main}
-package=$PWD
-scratch=$(mktemp -d)
-trap 'rm -rf "$scratch"' EXIT
-
-stet new "$scratch/app" tool empty
-cd "$scratch/app"
-stet add "$package" local/codebook
-
-# Builds src/main.stet, and expects it to print these lines.
-expect_output() {
-  $build
-  out/main > "$scratch/printed"
-  printf '%s\n' "$@" | diff - "$scratch/printed"
-}
+. test/support/importing.sh
 
 sed -n '/^```stet$/,/^```$/p' "$package/README.md" | grep -v '^```' > src/main.stet
+$build
 expect_output 'it clashes with the stored code "911"' 98 '910 Kitchen' '00 Reception' \
   '911 Emergency' '3200 Garden room'
 
@@ -45,4 +33,5 @@ fn main() {
   Console.print("{book.indexed_free_count_in("b", 3)}")
 }
 END
+$build
 expect_output 'ba 3.5' 'a 1.5' 'found ba' 'removed 1.5' 'false 1 2' '1 ba' 'true 1' 3
