@@ -1,7 +1,10 @@
 # codebook
-A map in which no key is the beginning of another, so its codes can be read without separators. It suits dialing plans, keyboard hints and compact tags. It suggests free codes, and knows exactly how many are left. It also works in blocks of codes, which you can list, count, reserve and renumber.
+This package keeps a *code book*, which is a map in which no key is the beginning of another. Its keys are called *codes*. Since no code begins another, each can be recognized the moment that its last symbol arrives, and a run of them can be read without separators. That suits dialing plans, keyboard hints and compact tags.
 
-Add it to a Stet project with `stet add DIR local/codebook`, where DIR is this folder.
+You choose an alphabet, and store values under codes that you pick or that the book suggests. The book refuses a code that would clash with a stored one, and knows exactly how many codes are still free. It can also list, count, reserve and renumber a *block*, which is all the codes that begin with some prefix.
+
+## Getting started
+Add the package to a Stet project with `stet add DIR local/codebook`, where DIR is this folder. Then put this program in src/main.stet, and run it with `stet run src/main.stet`. It sets up a small dialing plan, and reads a string of dialed digits.
 
 ```stet
 import local/codebook { CodeBook }
@@ -10,29 +13,40 @@ fn main() {
   var plan = CodeBook<Text>.new("0123456789")
   plan.insert("0", "Reception")
   plan.insert("911", "Emergency")
+
+  // 9 begins 911, so it can't be a code too.
   plan.insert("9", "Outside line") catch refusal {
-    Console.print("{refusal}")  // it clashes with the stored code "911"
+    Console.print("9 is refused: {refusal}")
   }
 
-  if plan.suggest(3) is some(code) { plan.insert(code, "Kitchen") }  // 910 costs no shorter code.
-  plan.lengthen("0", "0")  // Reception is now 00, and 01 to 09 are free.
-  Console.print("{plan.free_count(2)}")  // 98
+  // The book suggests 910, which uses up no shorter code.
+  if plan.suggest(3) is some(code) { plan.insert(code, "Kitchen") }
+  Console.print("{plan.free_count(3)} codes of three digits are free")
 
-  for entry in plan.read("910 00 9-1-1") {
-    Console.print("{entry.code} {entry.value}")  // 910 Kitchen, 00 Reception, 911 Emergency
-  }
-
-  plan.reserve("2")  // Only those who ask for floor 2 are given its rooms.
-  if plan.suggest_in("2", 3) is some(code) { plan.insert(code, "Garden room") }
-  plan.renumber("2", "32")  // The reservation moves too.
-  for entry in plan.entries_in("3") {
-    Console.print("{entry.code} {entry.value}")  // 3200 Garden room
+  for entry in plan.read("9100911") {
+    Console.print("{entry.code} rings {entry.value}")
   }
 }
 ```
 
-demo/main.stet goes on to take a call one key at a time. Build it with `stet build demo/main.stet -o tmp/demo`.
+It prints this:
 
+```text
+9 is refused: it clashes with the stored code "911"
+898 codes of three digits are free
+910 rings Kitchen
+0 rings Reception
+911 rings Emergency
+```
+
+demo/main.stet goes on to lengthen a code, and to take a call one key at a time. Build it with `stet build demo/main.stet -o tmp/demo`.
+
+## What you can rely on
+The book's main rules are proved, so they hold for every input. No stored code ever begins another. The reason for any refusal is true, and a refused call leaves the book as it was. The count of free codes is exact, and a suggested code leaves at least as many codes free as any other that could have been suggested. Any run of stored codes reads back as the same entries.
+
+Some smaller things are only tested, such as which of several equally good codes is suggested, and the wording of failures. Times are only measured. [What's proved](#whats-proved) and [What's only tested](#whats-only-tested) have the details.
+
+## The calls
 | Call | What it does |
 |-|-|
 | `CodeBook<Value>.new(symbols)` | Makes an empty book. Each Unicode code point of the text is a symbol. It fails if there are none, or one is repeated. |
@@ -56,6 +70,23 @@ A space or a hyphen that's in the book's alphabet is a symbol, and not grouping,
 
 ## Blocks
 A block is every code that begins with a prefix, the prefix itself included. The empty prefix means the whole book, and lengths include the prefix. A prefix with a symbol outside the alphabet has no entries and no free codes.
+
+This program sets a hotel's second floor aside, gives out one of its rooms, and then moves the whole floor.
+
+```stet
+import local/codebook { CodeBook }
+
+fn main() {
+  var plan = CodeBook<Text>.new("0123456789")
+  plan.reserve("2")  // Only those who ask for floor 2 are given its rooms.
+  if plan.suggest_in("2", 3) is some(code) { plan.insert(code, "Garden room") }
+
+  plan.renumber("2", "32")  // The reservation moves too.
+  for entry in plan.entries_in("3") {
+    Console.print("{entry.code} {entry.value}")  // 3200 Garden room
+  }
+}
+```
 
 | Call | What it does |
 |-|-|
@@ -102,52 +133,54 @@ These figures are for a million codes with Int values, and each call goes over a
 | `entries_in` | 0.4 s | 1.5 s | 2.6 s |
 | `free_count_in` with no index, or making the index | 0.04 s | 0.8 s | 2.3 s |
 | `reserve` | 0.06 s | 1.9 s | 6 s |
-| `renumber` | 1.2 s | 6 s | 13 s |
-
-A user has measured 16 to 20 seconds to renumber those tags.
+| `renumber` | 1.2 s | 6 s | 13 to 20 s |
 
 ## What's proved
 Two codes *clash*, and two reserved prefixes *overlap*, if they're equal or one begins the other. A code *swallows* a reserved block if it begins that block's prefix and is shorter.
 
-Always:
-- No two stored codes clash, no stored code swallows a reserved block, and no two reserved blocks overlap.
-- The reason for any refusal is true, and a refused call changes nothing in the book. A refused `insert` still drops the value that you gave it.
-- The calls below all end, and don't panic. That leaves out running out of memory, or out of stack while counting, which goes a call or two deeper each time the length doubles.
+### In every book
+No two stored codes clash, no stored code swallows a reserved block, and no two reserved blocks overlap. The reason for any refusal is true, and a refused call changes nothing in the book, though a refused `insert` still drops the value that you gave it.
 
-Storing and listing:
-- `new` refuses an alphabet exactly when it's empty or repeats a symbol. A book starts with no entries or reservations, and keeps its alphabet.
-- `insert` accepts a code exactly when it isn't empty, is in the alphabet, clashes with no stored code and swallows no reserved block. It names a reserved prefix only if there's no clash. `refusal` gives the same answer beforehand.
-- `lengthen` succeeds exactly when the code is stored and the suffix is one or more symbols of the alphabet. The value moves to the longer code. Every other way to continue the old code is then free, unless it clashes with the longer one.
-- `insert`, `remove` and `lengthen` leave every other entry alone, and keep `size` right. A removed code is free again.
-- `entries` lists each stored code once, with its own value, and `entries_in` does that for just the block's. `reserved_prefixes` lists each reserved prefix once. All three lists are in the alphabet's order.
+The calls below all end, and don't panic. That leaves out running out of memory, or out of stack while counting, which goes a call or two deeper each time the length doubles. Even so, a program that imports the package and says `must not panic` can't be released. Both examples above can be released under `must only panic explicitly`.
 
-Counting and suggesting:
-- `free_count` is the number of codes of that length that `insert` would accept, and `free_count_in` and `indexed_free_count_in` are the number of those that are in the block, whatever has changed since it was last counted.
-- A suggestion is a free code of the length and in the block that you asked for. It comes from a reserved block only if you asked inside that block.
-- You get a suggestion whenever there's such a code, and no other such code would leave more codes free in the book at any length.
-- `suggest_in` and `indexed_free_count_in` change no entry and no reservation.
+### Storing and listing
+`new` refuses an alphabet exactly when it's empty or repeats a symbol. A book starts with no entries or reservations, and keeps its alphabet.
 
-Reading:
-- Any run of stored codes, joined together, reads back as the same codes with their own values, with or without grouping. The codes that `read` returns always join up to the whole stream, less its grouping.
-- Two streams that differ only in their grouping read as the same entries, or fail in the same way after the same symbols.
-- When `read` fails, `stream[..at]` can be read, and the character at `at` isn't grouping. No stored code starts there, however it's grouped.
-- After `:unfinished`, some stored code begins with the symbols that are left, and completing any such code makes the stream readable. After `:unknown`, the stream fails the same way whatever is added.
-- `recognize` finds a code exactly when the input starts with one. Otherwise it says `:unfinished` exactly when the input begins a stored code.
+`insert` accepts a code exactly when it isn't empty, is in the alphabet, clashes with no stored code and swallows no reserved block. It names a reserved prefix only if there's no clash, and `refusal` gives the same answer beforehand. A removed code is free again.
 
-Reserving and renumbering:
-- `reserve` succeeds exactly when the prefix isn't empty, is in the alphabet, is swallowed by no stored code and overlaps no reserved prefix. `release` says whether that prefix was reserved.
-- Each of those changes just that one reservation, and no entry. The only other call that changes what's reserved is `renumber`.
-- `renumber` succeeds exactly when both prefixes are in the alphabet, nothing would become empty, and the end result would have no clash, swallowed block or overlap.
-- It moves each of the block's entries with its value, and each of the block's reserved prefixes. It changes nothing else, and returns how many entries the block held.
-- A refused `renumber` gives the first of these that's true: a symbol is outside the alphabet, something would become empty, two codes would clash, a reserved block would be swallowed, or two would overlap. The code or prefix that it names isn't one that would move.
+`lengthen` succeeds exactly when the code is stored and the suffix is one or more symbols of the alphabet. The value moves to the longer code. Every other way to continue the old code is then free, unless it clashes with the longer one.
 
+`insert`, `remove` and `lengthen` leave every other entry alone, and keep `size` right.
+
+`entries` lists each stored code once, with its own value, and `entries_in` does that for just the block's. `reserved_prefixes` lists each reserved prefix once. All three lists are in the alphabet's order.
+
+### Counting and suggesting
+`free_count` is the number of codes of that length that `insert` would accept. `free_count_in` and `indexed_free_count_in` are the number of those that are in the block, whatever has changed since it was last counted.
+
+A suggestion is a free code of the length and in the block that you asked for. It comes from a reserved block only if you asked inside that block. You get a suggestion whenever there's such a code, and no other such code would leave more codes free in the book at any length.
+
+`suggest_in` and `indexed_free_count_in` change no entry and no reservation.
+
+### Reading
+Any run of stored codes, joined together, reads back as the same codes with their own values, with or without grouping. The codes that `read` returns always join up to the whole stream, less its grouping. Two streams that differ only in their grouping read as the same entries, or fail in the same way after the same symbols.
+
+When `read` fails, `stream[..at]` can be read. The character at `at` isn't grouping, and no stored code starts there, however it's grouped. After `:unfinished`, some stored code begins with the symbols that are left, and completing any such code makes the stream readable. After `:unknown`, the stream fails the same way whatever is added.
+
+`recognize` finds a code exactly when the input starts with one. Otherwise it says `:unfinished` exactly when the input begins a stored code.
+
+### Reserving and renumbering
+`reserve` succeeds exactly when the prefix isn't empty, is in the alphabet, is swallowed by no stored code and overlaps no reserved prefix. `release` says whether that prefix was reserved. Each of them changes just that one reservation, and no entry. The only other call that changes what's reserved is `renumber`.
+
+`renumber` succeeds exactly when both prefixes are in the alphabet, nothing would become empty, and the end result would have no clash, swallowed block or overlap. It moves each of the block's entries with its value, and each of the block's reserved prefixes. It changes nothing else, and returns how many entries the block held.
+
+A refused `renumber` gives the first of these that's true: a symbol is outside the alphabet, something would become empty, two codes would clash, a reserved block would be swallowed, or two would overlap. The code or prefix that it names isn't one that would move.
+
+### Where the proofs are
 The claims are in codebook.stet, blocks.stet, reserving.stet and renumbering.stet, and those that compare several calls are in proved.stet. They're checked for books of Int. The book only moves and lends its values, and never looks inside one. The proofs rely on what Stet's standard library and `big` claim, as about sorting and arithmetic.
 
 ## What's only tested
-- Which of several equally good codes is suggested. That includes filling a block in the alphabet's order, and that the empty prefix gets the same suggestion as `suggest`.
-- Which reason a refusal gives when several are true, apart from the orders above.
-- The wording of failures.
-- That a value can be changed through `get`.
-- That another project can import the package, with the example above or with values that can't be copied (test/importer.sh), and be released (slow/release_importers.sh, which is run by hand).
+Which of several equally good codes is suggested is only tested. That includes filling a block in the alphabet's order, and that the empty prefix gets the same suggestion as `suggest`. So is which reason a refusal gives when several are true, apart from the orders above. Tests also cover the wording of failures, changing a value through `get`, and that a copy of a book is independent of it. Others compare the book with a plain Map that tries every code.
 
-The tests also compare the book with a plain Map that tries every code. test/costs.sh fails if the work of its jobs, or the memory of counting, grows much faster than their size. Times are only measured, by test/large.stet and slow/sizes.stet.
+test/importer.sh checks that another project can import the package, with the examples above or with values that can't be copied. test/release.sh releases a program that makes most of the calls. slow/release_importers.sh, which is run by hand, releases programs that make the rest.
+
+test/costs.sh fails if the work of its jobs, or the memory of counting, grows much faster than their size. Times are only measured, by test/large.stet and slow/sizes.stet.

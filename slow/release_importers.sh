@@ -1,5 +1,5 @@
 #!/bin/sh
-# Releases and runs the programs of test/importer.sh, in about a minute and a half. Run it from the
+# Releases and runs the programs of test/importer.sh, which takes a few minutes. Run it from the
 # project's top. A release proves the package's `proved require` lines again, which can fail there
 # even though it passes here. With --fresh, the result doesn't depend on this machine's cache.
 set -eu

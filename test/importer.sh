@@ -6,12 +6,25 @@ set -eu
 build=${BUILD_IMPORTER:-stet build --dev src/main.stet -o out/main}
 . test/support/importing.sh
 
-sed -n '/^```stet$/,/^```$/p' "$package/README.md" | grep -v '^```' > src/main.stet
-$build
-expect_output 'it clashes with the stored code "911"' 98 '910 Kitchen' '00 Reception' \
-  '911 Emergency' '3200 Garden room'
+# Prints the first or a later one of README.md's blocks of code in a language.
+readme_block() {
+  awk -v fence="\`\`\`$1" -v wanted="$2" '
+    /^```/ { is_wanted = $0 == fence && ++count == wanted; next }
+    is_wanted' "$package/README.md"
+}
 
-# This makes the calls that the README's example doesn't, with a value that can't be copied.
+# README.md's examples have to work as they're shown, and it says that they can take this line too.
+for must in '' 'must only panic explicitly'; do
+  { echo "$must"; readme_block stet 1; } > src/main.stet
+  $build
+  expect_output "$(readme_block text 1)"
+
+  { echo "$must"; readme_block stet 2; } > src/main.stet
+  $build
+  expect_output '3200 Garden room'
+done
+
+# This makes the calls that README.md's examples don't, with a value that can't be copied.
 cat > src/main.stet <<'END'
 import local/codebook { CodeBook }
 
