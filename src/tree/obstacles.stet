@@ -101,7 +101,7 @@ fn Tree.code_beside(self, inner: NodeId, top: NodeId) -> Obstacle? {
       and not start.is_prefix_of(word_of(code)))
   claim if result is none { @has_no_code_beside(inner, top) }
 
-  // Without this, the search would try every reserved branch before it gave up.
+  // The counts say at once if there's no such code, which saves trying every reserved branch.
   proof more_codes_lie_outside(@nodes, @nodes.size, stem, start)
   if @code_counts[top] == @code_counts[inner] { return none }
 
